@@ -1,0 +1,113 @@
+// Reads a room file. README.md describes the format.
+import ./entry { Entry, Mistake }
+import ./room { Airflow, Duty, Rack, Room, Unit, Zone }
+
+// Each zone's position in the room, by its name.
+type ZoneIndex = Map<Text, Size>
+
+pub fn parse(text: Str) -> Room {
+  var entries = List<Entry>()
+  for index, line in text.trim_prefix("\u{feff}").lines() {
+    if Entry.read(index + 1, line) is some(entry) { entries.push(entry) }
+  }
+
+  // Zones are read first, so that a line can name one that's further down.
+  var zones = List<Zone>(), index = ZoneIndex()
+  for entry in entries {
+    if entry.kind != "zone" { continue }
+    zone = read_zone(entry)
+    if index.has(zone.name) {
+      fail entry.mistake("there's already a zone named {zone.name}")
+    }
+
+    index[zone.name] = zones.size
+    zones.push(zone)
+  }
+
+  var airflows = List<Airflow>(), units = List<Unit>(), racks = List<Rack>()
+  var seen = Set<Text>()
+  for entry in entries {
+    match entry.kind {
+      "zone" => {}
+      "air" => {
+        airflow = read_airflow(entry, index)
+        pair = "{zones[airflow.from].name} and {zones[airflow.to].name}"
+        add_once(edit seen, entry, "an airflow between {pair}")
+        airflows.push(airflow)
+      }
+      "unit" | "standby" => {
+        units.push(read_unit(entry, index))
+        add_once(edit seen, entry, "a unit named {entry.name()}")
+      }
+      "rack" => {
+        racks.push(read_rack(entry, index))
+        add_once(edit seen, entry, "a rack named {entry.name()}")
+      }
+      else => fail entry.mistake("expected zone, air, unit, standby or rack, not {entry.kind}")
+    }
+  }
+
+  // An empty study would look like a clean bill of health.
+  if racks.is_empty() {
+    fail Mistake { line: none, message: "the room has no racks" }
+  }
+
+  if not units.any(unit => unit.duty is :running) {
+    fail Mistake { line: none, message: "the room has no running unit to fail" }
+  }
+
+  Room { zones, airflows, units, racks }
+}
+
+fn add_once(edit seen: Set<Text>, entry: Entry, description: Str) {
+  if seen.has(description) { fail entry.mistake("there's already {description}") }
+  seen.add(description)
+}
+
+fn find_zone(entry: Entry, index: ZoneIndex, name: Str) -> Size {
+  index.get(name) else fail entry.mistake("there's no zone named {name}")
+}
+
+fn read_zone(entry: Entry) -> Zone {
+  entry.allow_only(["start", "mass", "setpoint"])
+  name = entry.name()
+  start = entry.celsius("start")
+  setpoint = if entry.has("setpoint") { entry.celsius("setpoint") } else { start }
+  Zone { name, start, setpoint, mass: entry.thermal_mass("mass") }
+}
+
+// The earlier zone always comes first, so that a pair can't be counted once in each direction.
+fn read_airflow(entry: Entry, index: ZoneIndex) -> Airflow {
+  entry.allow_only(["flow"])
+  (first_name, second_name) = entry.two_names()
+  first = find_zone(entry, index, first_name)
+  second = find_zone(entry, index, second_name)
+  if first == second { fail entry.mistake("a zone can't share air with itself") }
+  Airflow { from: min(first, second), to: max(first, second), flow: entry.airflow("flow") }
+}
+
+fn read_unit(entry: Entry, index: ZoneIndex) -> Unit {
+  is_standby = entry.kind == "standby"
+  if is_standby {
+    entry.allow_only(["zone", "capacity", "delay"])
+  } else {
+    entry.allow_only(["zone", "capacity"])
+  }
+
+  Unit {
+    name: entry.name(),
+    zone: find_zone(entry, index, entry.text("zone")),
+    capacity: entry.kilowatts("capacity"),
+    duty: if is_standby { Duty.standby(entry.seconds("delay")) } else { Duty.running },
+  }
+}
+
+fn read_rack(entry: Entry, index: ZoneIndex) -> Rack {
+  entry.allow_only(["zone", "heat", "limit"])
+  Rack {
+    name: entry.name(),
+    zone: find_zone(entry, index, entry.text("zone")),
+    heat: entry.kilowatts("heat"),
+    limit: entry.celsius("limit"),
+  }
+}

@@ -1,0 +1,88 @@
+const sample = """
+  # A line may name a zone that's further down.
+  rack a1 zone=west heat=12.5kW limit=27C
+  zone west start=22C mass=3000kJ/K
+  zone east mass=900.5kJ/K setpoint=18C start=-1.25C  # Fields come in any order.
+
+  air east west flow=0.472m3/s
+  unit crac-1 zone=east capacity=60kW
+  standby crac-2 zone=west capacity=40kW delay=90s
+  """
+
+test "reads every kind of line" {
+  expect parse(sample) == Room {
+    zones: [
+      Zone { name: "west", start: 22, setpoint: 22, mass: 3000 },
+      Zone { name: "east", start: -1.25, setpoint: 18, mass: 900.5 },
+    ],
+    airflows: [Airflow { from: 0, to: 1, flow: 0.472 }],
+    units: [
+      Unit { name: "crac-1", zone: 1, capacity: 60, duty: :running },
+      Unit { name: "crac-2", zone: 0, capacity: 40, duty: :standby(90) },
+    ],
+    racks: [Rack { name: "a1", zone: 0, heat: 12.5, limit: 27 }],
+  }
+}
+
+test "reads a file with a byte-order mark, CR LF and tabs" {
+  expect parse("\u{feff}" + sample.replace("\n", "\r\n").replace(" ", "\t")) == parse(sample)
+}
+
+// Returns the complaint about one more line after the sample.
+fn refusal(line: Str) -> Text {
+  _ = parse("{sample}\n{line}") catch mistake {
+    expect mistake.line == 9
+    return mistake.message
+  }
+
+  "accepted"
+}
+
+test "refuses a line of the wrong shape" {
+  expect refusal("fan f") == "expected zone, air, unit, standby or rack, not fan"
+  expect refusal("rack b 1 zone=west") == "rack needs one name, with no spaces"
+  expect refusal("air west flow=1m3/s") == "air needs the names of two zones"
+  expect refusal("rack b zone=west heat=1kW") == "rack needs limit="
+  expect refusal("standby s zone=west capacity=1kW") == "standby needs delay="
+  expect refusal("unit u zone=west capacity=1kW delay=5s") == "unit has no field delay="
+  expect refusal("zone z start=1C start=2C") == "start= is given twice"
+  expect refusal("zone \u{1b}[2J start=1C mass=1kJ/K") == "the line has a control character"
+}
+
+test "refuses a name that's unknown or used twice" {
+  expect refusal("rack b zone=north heat=1kW limit=27C") == "there's no zone named north"
+  expect refusal("zone west start=1C mass=1kJ/K") == "there's already a zone named west"
+  expect refusal("rack a1 zone=east heat=1kW limit=27C") == "there's already a rack named a1"
+  expect refusal("unit crac-2 zone=east capacity=1kW") == "there's already a unit named crac-2"
+  expect refusal("air west east flow=1m3/s") == "there's already an airflow between west and east"
+  expect refusal("air west west flow=1m3/s") == "a zone can't share air with itself"
+}
+
+test "refuses a number that's malformed, or in another unit" {
+  heat = each("5", "5W", "kW", "nankW", "1.0001kW", "1,5kW", "99999999999999999999kW")
+  expect refusal("rack b zone=west heat={heat} limit=27C")
+    == "heat= needs a number of up to 3 decimal places, followed by kW"
+}
+
+test "refuses a number that's out of range" {
+  expect refusal("zone z start=1000.01C mass=1kJ/K") == "start= must be -100C to 1000C"
+  expect refusal("zone z start=20C mass=0kJ/K") == "mass= must be 0.001kJ/K to 1000000000kJ/K"
+  expect refusal("unit u zone=west capacity=-1kW") == "capacity= must be 0kW to 1000000kW"
+  expect refusal("air west east flow=-1m3/s") == "flow= must be 0m3/s to 100000m3/s"
+  expect refusal("standby s zone=west capacity=1kW delay=-1s") == "delay= must be 0s to 1000000s"
+}
+
+test "refuses a room with nothing to study" {
+  expect parse("") fails Mistake { line: none, message: "the room has no racks" }
+  expect parse(sample.replace("unit crac-1", "# ")) fails Mistake {
+    line: none,
+    message: "the room has no running unit to fail",
+  }
+}
+
+test "a damaged file is read or refused, and never panics" (position: u16, new_byte: u8?) {
+  var input = copy sample.bytes
+  index = Int(position) % input.size
+  if new_byte is some(byte) { input[index] = byte } else { input.truncate(index) }
+  _ = parse(input.utf8_lossy()) catch _ { return }
+}
