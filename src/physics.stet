@@ -1,0 +1,52 @@
+// What the simulation means, in exact arithmetic. None of this runs. The claims in other modules
+// compare the code with it.
+import ./model { Cooler, Link, Model, Zone }
+
+// Temperatures are rounded up, so rounding can't hide a crossing.
+pub spec fn temperature(zone: Zone, heat: Int) -> Int { heat.ceil_div(zone.mass) }
+
+pub spec fn temperatures(zones: [Zone], heats: [Int]) -> [Int] {
+  claim result.size == zones.size
+  claim every at in 0..zones.size { result[at] == temperature(zones[at], heats.get(at) else 0) }
+
+  range_list(0, zones.size).map(at => temperature(zones[at], heats.get(at) else 0))
+}
+
+// The power that one link brings to a zone, which is negative if the zone is the warmer of the two.
+pub spec fn inflow(link: Link, temperatures: [Int], zone: Int) -> Int {
+  from = temperatures.get(link.from) else 0
+  to = temperatures.get(link.to) else 0
+  if link.to == zone {
+    link.conductance * (from - to)
+  } else if link.from == zone {
+    link.conductance * (to - from)
+  } else {
+    0
+  }
+}
+
+pub spec fn air_gain(links: [Link], temperatures: [Int], zone: Int) -> Int {
+  links.sum(link => inflow(link, temperatures, zone))
+}
+
+// Only the units that have started count.
+pub spec fn capacity(coolers: [Cooler], step: Int, zone: Int) -> Int {
+  claim result >= 0
+
+  coolers.sum(cooler => if cooler.zone == zone and cooler.first_step <= step {
+    cooler.capacity
+  } else {
+    0
+  })
+}
+
+// Units remove the heat above the setpoint, as far as their capacity goes.
+pub spec fn cooled(zone: Zone, heat: Int, capacity: Int) -> Int {
+  max(min(heat, zone.setpoint * zone.mass), heat - capacity)
+}
+
+pub spec fn next_heat(model: Model, step: Int, heats: [Int], at: Int) -> Int {
+  zone = model.zones.get(at) else return 0
+  from_air = air_gain(model.links, temperatures(model.zones, heats), at)
+  cooled(zone, (heats.get(at) else 0) + zone.load + from_air, capacity(model.coolers, step, at))
+}
