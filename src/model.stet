@@ -33,6 +33,9 @@ pub data Link { from: Size, to: Size, conductance: Size }
 
 pub data Cooler { zone: Size, capacity: Power, first_step: Int } where capacity >= 0
 
+// Where a rack takes in its air, and the hottest that the air may be.
+pub data Inlet { zone: Size, limit: Temperature }
+
 pub data Model {
   steps_per_second: Size,
   zones: List<Zone>,

@@ -1,6 +1,6 @@
 // What the simulation means, in exact arithmetic. None of this runs. The claims in other modules
 // compare the code with it.
-import ./model { Cooler, Link, Model, Zone }
+import ./model { Cooler, Inlet, Link, Model, Zone }
 
 // Temperatures are rounded up, so rounding can't hide a crossing.
 pub spec fn temperature(zone: Zone, heat: Int) -> Int { heat.ceil_div(zone.mass) }
@@ -49,4 +49,18 @@ pub spec fn next_heat(model: Model, step: Int, heats: [Int], at: Int) -> Int {
   zone = model.zones.get(at) else return 0
   from_air = air_gain(model.links, temperatures(model.zones, heats), at)
   cooled(zone, (heats.get(at) else 0) + zone.load + from_air, capacity(model.coolers, step, at))
+}
+
+pub spec fn heats_after(model: Model, steps: Int) -> [Int] {
+  decreases steps
+  claim result.size == model.zones.size
+
+  if steps <= 0 { return model.zones.map(zone => zone.start * zone.mass) }
+  before = heats_after(model, steps - 1)
+  range_list(0, model.zones.size).map(at => next_heat(model, steps - 1, before, at))
+}
+
+pub spec fn is_over_limit(model: Model, inlet: Inlet, steps: Int) -> Bool {
+  zone = model.zones.get(inlet.zone) else return false
+  heats_after(model, steps)[inlet.zone] > inlet.limit * zone.mass
 }
