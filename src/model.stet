@@ -53,7 +53,7 @@ fn power_of(kilowatts: Kilowatts) -> Power { i128(kilowatts.units) * (kilowatt /
 
 // Builds the model of `room` after the unit at position `failed` has stopped.
 pub fn Model.after_failure(room: Room, failed: Size) -> Model {
-  links = room.airflows.map(airflow => Link {
+  links = room.airflows.filter(airflow => airflow.flow > 0).map(airflow => Link {
     from: airflow.from,
     to: airflow.to,
     conductance: airflow.flow.units * conductance_of_a_liter,
