@@ -1,0 +1,72 @@
+// Decides what may be said of each rack after one failure.
+import ./ceiling
+import ./heat
+import ./model { Inlet, Model, Temperature, kilowatt }
+import ./physics
+import ./run { Crossing }
+
+pub type Verdict =
+  | overheats(Crossing)
+  | still_warming
+  | not_shown_safe  // It isn't warming now, but nothing rules out that it overheats later.
+  | safe
+
+pub data Outcome { verdict: Verdict, peak: Temperature, at_end: Temperature }
+
+// A zone that has leveled off goes on trading a few microwatts with its neighbors, because
+// temperatures are rounded. So warming begins at a milliwatt.
+const least_warming = kilowatt / 1_000_000
+
+// The search for ceilings takes a small share of the run's time, and goes further in a longer run.
+fn search_rounds(steps: Int) -> Int { max(steps / 10, 10_000) }
+
+// What each verdict promises about the inlet.
+pub spec fn is_true_of(verdict: Verdict, model: Model, inlet: Inlet, steps: Int) -> Bool {
+  gain = (physics.heats_after(model, steps).get(inlet.zone) else 0)
+    - (physics.heats_after(model, steps - 1).get(inlet.zone) else 0)
+  is_warming = gain >= 1_000_000_000  // A milliwatt, in picowatts.
+  never_crossed = run.is_first_crossing(model, inlet, steps, none)
+  match verdict {
+    :overheats(crossing) => run.is_first_crossing(model, inlet, steps, crossing)
+    :still_warming => never_crossed and is_warming
+    :not_shown_safe | :safe => never_crossed and not is_warming
+  }
+}
+
+// Returns an outcome for each inlet.
+pub fn judge(model: Model, inlets: [Inlet], steps: Int) -> List<Outcome> {
+  require steps >= 1, inlets.all(inlet => inlet.zone < model.zones.size)
+  claim result.size == inlets.size
+  claim every at, inlet in inlets { is_true_of(result[at].verdict, model, inlet, steps) }
+
+  // A rack that's called safe is never over its limit, however long the run had been.
+  claim every at, inlet in inlets {
+    if result[at].verdict is :safe {
+      every step: Int {
+        if step >= 0 { not physics.is_over_limit(model, inlet, step) }
+      }
+    }
+  }
+
+  finished = run.simulate(model, inlets, steps)
+  ceilings = ceiling.find(model, steps, finished.at_end, search_rounds(steps))
+  peaks = heat.temperatures(model.zones, finished.peaks)
+  at_end = heat.temperatures(model.zones, finished.at_end)
+  var outcomes = List<Outcome>()
+  for at, inlet in inlets {
+    zone = inlet.zone
+    verdict = if finished.crossings[at] is some(crossing) {
+      Verdict.overheats(crossing)
+    } else if finished.at_end[zone] - finished.before_last_step[zone] >= least_warming {
+      Verdict.still_warming
+    } else if ceilings[zone] is some(highest) and highest <= inlet.limit {
+      Verdict.safe
+    } else {
+      Verdict.not_shown_safe
+    }
+
+    outcomes.push(Outcome { verdict, peak: peaks[zone], at_end: at_end[zone] })
+  }
+
+  outcomes
+}

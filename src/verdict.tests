@@ -1,0 +1,74 @@
+import ./model { temperature_of }
+import ./room_file
+
+// Fails the room's first unit.
+fn verdicts(text: Str, duration: Duration) -> List<Verdict> {
+  room = room_file.parse(text)
+  failed = Model.after_failure(room, 0)
+  inlets = room.racks.map(rack => Inlet { zone: rack.zone, limit: temperature_of(rack.limit) })
+  judge(failed, inlets, duration.seconds() * failed.steps_per_second)
+    .map(each_one => each_one.verdict)
+}
+
+const closet = """
+  zone closet start=22C mass=600kJ/K
+  unit crac zone=closet capacity=20kW
+  rack a1 zone=closet heat=10kW limit=27C
+  """
+
+test "a rack is safe once its standby has started, and not before" {
+  room = "{closet}\nstandby spare zone=closet capacity=20kW delay=60s"
+  expect verdicts(room, 59s) == [:still_warming]
+  expect verdicts(room, 60s) == [:still_warming]
+  expect verdicts(room, 61s) == [:safe]
+}
+
+test "a rack that has cooled down again still overheated" {
+  room = "{closet}\nstandby spare zone=closet capacity=90kW delay=301s"
+  expect verdicts(room, 1h) == [:overheats(Crossing { step: 3001, time: 300s })]
+}
+
+test "exactly enough cooling is safe, and a watt less is warming, even in the heaviest zone" {
+  room = closet.replace("600kJ", "1000000000kJ")
+  expect verdicts("{room}\nunit other zone=closet capacity=10kW", 1s) == [:safe]
+  expect verdicts("{room}\nunit other zone=closet capacity=9.999kW", 1s) == [:still_warming]
+}
+
+test "a steady rack isn't safe while a neighbor's heat is on its way" {
+  room = """
+    {closet}
+    zone hall start=22C mass=600kJ/K
+    air closet hall flow=1m3/s
+    unit other zone=hall capacity=10kW
+    rack b1 zone=hall heat=5kW limit=25C
+    """
+  expect verdicts(room, 1m) == [:still_warming, :not_shown_safe]
+  expect verdicts(room, 1h) is [:overheats(_), :overheats(_)]
+}
+
+test "a rack that's cooling isn't safe if it will warm up again" {
+  room = """
+    {closet.replace("10kW", "1kW")}
+    zone slab start=10C mass=600kJ/K
+    air closet slab flow=1m3/s
+    """
+  expect verdicts(room, 1m) == [:not_shown_safe]
+  expect verdicts(room, 4h) is [:overheats(_)]
+}
+
+test "a zone that levels off below the limit is safe only when it has stopped warming" {
+  room = """
+    {closet}
+    zone left start=22C mass=300kJ/K
+    zone right start=22C mass=300kJ/K
+    zone hall start=22C mass=600kJ/K
+    air closet left flow=7m3/s
+    air closet right flow=7m3/s
+    air left hall flow=7m3/s
+    air right hall flow=7m3/s
+    unit other zone=hall capacity=30kW
+    rack b1 zone=hall heat=5kW limit=27C
+    """
+  expect verdicts(room, 10m) == [:still_warming, :safe]
+  expect verdicts(room, 1h + each(0..5) * 1s) == [:safe, :safe]
+}
