@@ -1,0 +1,118 @@
+import ./room { Airflow, Celsius, CubicMetersPerSecond, Duty, KilojoulesPerDegree, Kilowatts }
+import ./room { Rack, Seconds, Unit, Zone }
+import ./room_file
+
+test "each running unit fails alone, and racks come in the order they overheat" {
+  room = room_file.parse("""
+    zone west start=22C mass=600kJ/K
+    zone east start=22C mass=600kJ/K
+    unit west-crac zone=west capacity=20kW
+    standby spare zone=east capacity=20kW delay=30s
+    unit east-crac zone=east capacity=20kW
+    rack east-1 zone=east heat=10kW limit=27C
+    rack hardy zone=west heat=0kW limit=90C
+    rack west-1 zone=west heat=5kW limit=27C
+    rack west-2 zone=west heat=5kW limit=27C
+    rack delicate zone=west heat=0kW limit=24C
+    """)
+
+  failures = fail_each_unit(room, 600)
+  expect failures.map(failure => failure.unit) == [0, 2]
+  expect failures[0].findings.map(finding => (finding.rack, rank(finding.outcome.verdict)))
+    == [(4, (0, 120s)), (2, (0, 300s)), (3, (0, 300s)), (1, (1, 0s)), (0, (3, 0s))]
+  expect failures[1].findings.all(finding => finding.outcome.verdict is :safe)
+}
+
+// Generated rooms have three zones, and numbers of the size that makes things happen in a minute.
+type Small = Int where 0 <= it <= 12
+type Place = Int where 0 <= it <= 2
+data SomeZone { start: Small, setpoint: Small, mass: Small, flow: Small, heat: Small, limit: Small }
+data SomeUnit { zone: Place, capacity: Small, delay: Small? }
+
+fn room_of(some_zones: [SomeZone], some_units: [SomeUnit]) -> Room {
+  var zones = List<Zone>(), airflows = List<Airflow>(), racks = List<Rack>()
+  for at, zone in some_zones {
+    zones.push(Zone {
+      name: "",
+      start: Celsius(18 + zone.start),
+      setpoint: Celsius(18 + zone.setpoint),
+      mass: KilojoulesPerDegree(40 + 10 * zone.mass),
+    })
+
+    airflows.push(Airflow { from: at, to: (at + 1) % 3, flow: CubicMetersPerSecond(zone.flow / 3) })
+    racks.push(Rack {
+      name: "",
+      zone: at,
+      heat: Kilowatts(zone.heat),
+      limit: Celsius(24 + zone.limit),
+    })
+  }
+
+  units = some_units.map(unit => Unit {
+    name: "",
+    zone: unit.zone,
+    capacity: Kilowatts(3 * unit.capacity),
+    duty: if unit.delay is some(delay) { Duty.standby(Seconds(4 * delay)) } else { Duty.running },
+  })
+
+  Room { zones, airflows, units, racks }
+}
+
+// The spec's words in plain floats, with a step of its own. Returns the zones' temperatures at each
+// hundredth of a second.
+fn plain_history(room: Room, failed: Int, seconds: Int) -> List<List<F64>> {
+  var now = room.zones.map(zone => F64(zone.start))
+  var history: List<List<F64>> = [now]
+  for tick in 0..seconds * 100 {
+    var kilowatts = List.filled(now.size, 0.0), cooling = List.filled(now.size, 0.0)
+    for rack in room.racks { kilowatts[rack.zone] += F64(rack.heat) }
+    for air in room.airflows {
+      kilowatts[air.from] += 1.2 * F64(air.flow) * (now[air.to] - now[air.from])
+      kilowatts[air.to] += 1.2 * F64(air.flow) * (now[air.from] - now[air.to])
+    }
+
+    for at, unit in room.units {
+      is_waiting = unit.duty is :standby(delay) and F64(tick) / 100.0 < F64(delay)
+      if at != failed and not is_waiting { cooling[unit.zone] += F64(unit.capacity) }
+    }
+
+    for at, zone in room.zones {
+      now[at] += kilowatts[at] * 0.01 / F64(zone.mass)
+      if now[at] > F64(zone.setpoint) {
+        now[at] = max(now[at] - cooling[at] * 0.01 / F64(zone.mass), F64(zone.setpoint))
+      }
+    }
+
+    history.push(now)
+  }
+
+  history
+}
+
+// The two take different steps, so they may differ by half a percent of a 12 degree swing.
+const tolerance = 0.06
+
+test "agrees with a plain simulation" (zones: [SomeZone; 3], units: [SomeUnit; 3]) {
+  set_time_limit(120s)
+  room = room_of(zones, units)
+  for failure in fail_each_unit(room, 60) {
+    history = plain_history(room, failure.unit, 90)
+    for finding in failure.findings {
+      rack = room.racks[finding.rack]
+      limit = F64(rack.limit)
+      inlet = history.map(temperatures => temperatures[rack.zone])
+      peak = inlet[..=6000].max() else panic("it isn't empty")
+      expect (F64(finding.outcome.peak) / 1e9 - peak).abs() < tolerance
+      expect (F64(finding.outcome.at_end) / 1e9 - inlet[6000]).abs() < tolerance
+      match finding.outcome.verdict {
+        :overheats(crossing) => {
+          tick = crossing.time.ms() / 10
+          expect inlet[tick] > limit - tolerance
+          expect inlet[..tick].all(temperature => temperature < limit + tolerance)
+        }
+        :safe => expect inlet.all(temperature => temperature < limit + tolerance)
+        :still_warming | :not_shown_safe => expect peak < limit + tolerance
+      }
+    }
+  }
+}
