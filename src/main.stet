@@ -2,20 +2,32 @@
 import cli
 import io
 import system
+import ./report
 import ./room_file
+import ./study
 
 const exit_bad_input: u8 = 2
 const exit_output_lost: u8 = 4
 
-// Fails each running cooling unit in turn, and reports which racks overheat first, and how soon.
-data Options {
-  file: cli.FileOrDash,  // the room file, or - for standard input
+table exit_code(conclusion: report.Conclusion) -> u8 {
+  :all_safe      => 0
+  :some_overheat => 1
+  :undecided     => 3
 }
 
-Options is cli.Cli { file as "FILE" }
+type RunLength = Duration
+  where 1s <= it <= 720h and it % 1s == 0s, "must be whole seconds, from 1s to 720h"
 
-fn report_error(exit_code: u8, message: Str) -> u8 {
-  io.report(exit_code, "ride-through: {system.unquoted_line(message)}")
+// Fails each running cooling unit in turn, and reports which racks overheat first, and how soon.
+data Options {
+  file: cli.FileOrDash,      // the room file, or - for standard input
+  duration: RunLength = 4h,  // how long to follow each failure, such as 90s, 30m or 12h
+}
+
+Options is cli.Cli { file as "FILE", duration as "--for TIME" }
+
+fn report_error(code: u8, message: Str) -> u8 {
+  io.report(code, "ride-through: {system.unquoted_line(message)}")
 }
 
 fn main() -> u8 {
@@ -31,9 +43,14 @@ fn main() -> u8 {
     return report_error(exit_bad_input, "{place}: {mistake.message}")
   }
 
-  io.with_stdout(add => add("{room.racks.size.with_noun("rack", "racks")}\n")) catch e {
+  failures = study.fail_each_unit(room, options.duration.seconds()) catch too_little {
+    problem = "zone {too_little.zone} has too little mass for its airflow"
+    return report_error(exit_bad_input, "{name}: {problem}: it needs 0.12kJ/K for each m3/s")
+  }
+
+  io.with_stdout(add => add(report.render(room, failures, options.duration))) catch e {
     return report_error(exit_output_lost, "the report is incomplete: {e}")
   }
 
-  0
+  exit_code(report.conclusion(failures))
 }

@@ -15,10 +15,93 @@ fn refused(message: Str) -> CommandResult {
   CommandResult { exit_code: 2, stderr: "ride-through: {message}\n" }
 }
 
-test "reads a file or standard input" with scenarios {
+test "a rack that overheats exits with 1" with scenarios {
+  expected = """
+    Worst case: a1 overheats 5m 00s after crac fails.
+    Each failure was followed for 10m 00s.
+
+    Failed unit  First to overheat   After  Overheat  Undecided  Safe
+    crac         a1                 5m 00s         1          0     0
+
+    If crac fails:
+    Rack  Zone     Limit    Peak  At end  Result
+    a1    closet  27.00C  32.00C  32.00C  OVERHEATS after 5m 00s
+
+    """
   with_tool(() => {
-    expect run_command("closet.room") == CommandResult { stdout: "1 rack\n" }
-    expect run_command("-", input: closet) == run_command("closet.room")
+    expect run_command("closet.room --for 10m") == CommandResult { exit_code: 1, stdout: expected }
+    expect run_command("- --for 10m", input: closet).stdout == expected
+  })
+}
+
+test "a rack that's still warming exits with 3, and isn't called safe" with scenarios {
+  expected = """
+    No rack overheated during the run, but some are undecided.
+    Each failure was followed for 1m 00s.
+
+    Failed unit  First to overheat  After  Overheat  Undecided  Safe
+    crac         -                      -         0          1     0
+
+    If crac fails:
+    Rack  Zone     Limit    Peak  At end  Result
+    a1    closet  27.00C  23.00C  23.00C  undecided: still warming
+
+    An undecided rack may yet overheat. A longer run (--for) may settle it.
+
+    """
+  with_tool(() => {
+    expect run_command("closet.room --for 1m") == CommandResult { exit_code: 3, stdout: expected }
+  })
+}
+
+test "a room that rides through exits with 0" with scenarios {
+  room = "{closet}\nstandby spare zone=closet capacity=20kW delay=90s"
+  expected = """
+    Every rack is safe, whichever unit fails.
+    Each failure was followed for 4h 00m 00s.
+
+    Failed unit  First to overheat  After  Overheat  Undecided  Safe
+    crac         -                      -         0          0     1
+
+    If crac fails:
+    Rack  Zone     Limit    Peak  At end  Result
+    a1    closet  27.00C  23.50C  22.00C  safe
+
+    """
+  with_tool(() => {
+    expect run_command("-", input: room) == CommandResult { stdout: expected }
+  })
+}
+
+test "the headline is the soonest of all the failures" with scenarios {
+  room = "{closet}\nunit big zone=closet capacity=30kW\nrack a2 zone=closet heat=30kW limit=25C"
+  with_tool(() => {
+    expect run_command("- --for 10m", input: room).stdout
+      .starts_with("Worst case: a2 overheats 1m 30s after big fails.")
+  })
+}
+
+test "a rack that starts too hot, and one that may warm later, are told apart" with scenarios {
+  room = """
+    {closet.replace("27C", "21C")}
+    zone hall start=22C mass=600kJ/K
+    air closet hall flow=1m3/s
+    unit other zone=hall capacity=5kW
+    rack b1 zone=hall heat=1kW limit=27C
+    """
+  with_tool(() => {
+    printed = run_command("- --for 1m", input: room).stdout
+    expect printed.contains("\na1    closet  21.00C  22.95C  22.95C  OVERHEATS from the start\n")
+    expect printed.contains("\nb1    hall    27.00C  22.00C  22.00C  undecided: may warm later\n")
+  })
+}
+
+test "a run's length is checked" with scenarios {
+  length = each("0s", "1.5s", "721h")
+  with_tool(() => {
+    result = run_command("closet.room --for {length}")
+    expect result.exit_code == 2
+      and result.stderr.contains("must be whole seconds, from 1s to 720h")
   })
 }
 
@@ -31,5 +114,9 @@ test "bad input exits with 2, and says where" with scenarios {
     expect run_command("empty.room") == refused("empty.room: the room has no racks")
     write_file("binary.room", [u8(255)])
     expect run_command("binary.room") == refused("binary.room: the file isn't UTF-8")
+    write_file("duct.room", "{closet}\nzone duct start=22C mass=1kJ/K\nair duct closet flow=9m3/s")
+    expect run_command("duct.room") == refused(
+      "duct.room: zone duct has too little mass for its airflow: it needs 0.12kJ/K for each m3/s"
+    )
   })
 }

@@ -23,8 +23,11 @@ zone closet start=22C mass=600kJ/K
 unit crac zone=closet capacity=20kW
 rack a1 zone=closet heat=10kW limit=27C
 END
-expect_exit 0 "$PROGRAM" closet.room
-expect_text out '1 rack'
+expect_exit 1 "$PROGRAM" closet.room
+expect_text out 'Worst case: a1 overheats 5m 00s after crac fails.'
+
+expect_exit 3 "$PROGRAM" - --for 1m < closet.room
+expect_text out 'still warming'
 
 expect_exit 2 "$PROGRAM" missing
 expect_text err 'no such file or folder'

@@ -1,0 +1,136 @@
+// Words a study for the engineer: a headline, a line for each failure, and then its racks.
+import unicode
+import ./model { Temperature, degree }
+import ./room { Room }
+import ./study { Failure }
+import ./verdict { Verdict }
+
+pub type Conclusion = some_overheat | undecided | all_safe
+
+pub fn conclusion(failures: [Failure]) -> Conclusion {
+  claim (result is :all_safe) == every failure in failures {
+    every finding in failure.findings { finding.outcome.verdict is :safe }
+  }
+
+  claim (result is :some_overheat) == any failure in failures {
+    any finding in failure.findings { finding.outcome.verdict is :overheats(_) }
+  }
+
+  if failures.any(
+    failure => failure.findings.any(finding => finding.outcome.verdict is :overheats(_))
+  ) {
+    :some_overheat
+  } else if failures.all(
+    failure => failure.findings.all(finding => finding.outcome.verdict is :safe)
+  ) {
+    :all_safe
+  } else {
+    :undecided
+  }
+}
+
+pub fn render(room: Room, failures: [Failure], duration: Duration) -> Text {
+  var report =
+    "{headline(room, failures)}\nEach failure was followed for {time_text(duration)}.\n\n"
+  report += summary(room, failures)
+  for failure in failures {
+    report += "\nIf {room.units[failure.unit].name} fails:\n{rack_table(room, failure)}"
+  }
+
+  if failures.any(failure => count_undecided(failure) > 0) {
+    report += "\nAn undecided rack may yet overheat. A longer run (--for) may settle it.\n"
+  }
+
+  report
+}
+
+data Overheating { unit: Size, rack: Size, time: Duration }
+
+fn first_overheating(failure: Failure) -> Overheating? {
+  first = try failure.findings.first()
+  :overheats(crossing) = first.outcome.verdict else return none
+  Overheating { unit: failure.unit, rack: first.rack, time: crossing.time }
+}
+
+fn headline(room: Room, failures: [Failure]) -> Text {
+  if failures.filter_map(first_overheating).min_by(first => first.time) is some(worst) {
+    rack = room.racks[worst.rack].name
+    unit = room.units[worst.unit].name
+    "Worst case: {rack} overheats {time_text(worst.time)} after {unit} fails."
+  } else if conclusion(failures) is :all_safe {
+    "Every rack is safe, whichever unit fails."
+  } else {
+    "No rack overheated during the run, but some are undecided."
+  }
+}
+
+fn count_undecided(failure: Failure) -> Int {
+  failure.findings.count(finding => finding.outcome.verdict is :still_warming | :not_shown_safe)
+}
+
+fn summary(room: Room, failures: [Failure]) -> Text {
+  var rows: List<List<Text>> = [
+    ["Failed unit", "First to overheat", "After", "Overheat", "Undecided", "Safe"],
+  ]
+  for failure in failures {
+    first = first_overheating(failure)
+    rows.push([
+      room.units[failure.unit].name,
+      if first is some(found) { room.racks[found.rack].name } else { "-" },
+      if first is some(found) { time_text(found.time) } else { "-" },
+      "{failure.findings.count(finding => finding.outcome.verdict is :overheats(_))}",
+      "{count_undecided(failure)}",
+      "{failure.findings.count(finding => finding.outcome.verdict is :safe)}",
+    ])
+  }
+
+  unicode.format_table(rows, [:left, :left, :right, :right, :right, :right])
+}
+
+fn rack_table(room: Room, failure: Failure) -> Text {
+  var rows: List<List<Text>> = [["Rack", "Zone", "Limit", "Peak", "At end", "Result"]]
+  for finding in failure.findings {
+    rack = room.racks[finding.rack]
+    rows.push([
+      rack.name,
+      room.zones[rack.zone].name,
+      "{rack.limit}C",
+      temperature_text(finding.outcome.peak),
+      temperature_text(finding.outcome.at_end),
+      verdict_text(finding.outcome.verdict),
+    ])
+  }
+
+  unicode.format_table(rows, [:left, :left, :right, :right, :right])
+}
+
+fn verdict_text(verdict: Verdict) -> Text {
+  match verdict {
+    :overheats(crossing) if crossing.step == 0 => "OVERHEATS from the start"
+    :overheats(crossing) => "OVERHEATS after {time_text(crossing.time)}"
+    :still_warming => "undecided: still warming"
+    :not_shown_safe => "undecided: may warm later"
+    :safe => "safe"
+  }
+}
+
+// Rounds up, so that a peak reads as over the limit exactly when it is.
+fn temperature_text(temperature: Temperature) -> Text {
+  hundredths = -(-temperature).floor_div(degree / 100)
+  sign = if hundredths < 0 { "-" } else { "" }
+  "{sign}{hundredths.abs() / 100}.{Int(hundredths.abs() % 100).zero_pad(2)}C"
+}
+
+// Rounds down, so that nobody is told that they have longer than they do.
+fn time_text(time: Duration) -> Text {
+  hours = time / 1h
+  minutes = time / 1m % 60
+  seconds = time / 1s % 60
+  if hours > 0 {
+    "{hours}h {minutes.zero_pad(2)}m {seconds.zero_pad(2)}s"
+  } else if minutes > 0 {
+    "{minutes}m {seconds.zero_pad(2)}s"
+  } else {
+    "{seconds}s"
+  }
+}
