@@ -34,24 +34,76 @@ pub fn simulate(model: Model, inlets: [Inlet], steps: Int) -> Run {
   var before = copy heats, peaks = copy heats
   limits = inlets.map(inlet => inlet.limit * model.zones[inlet.zone].mass)
   var crossings = List<Crossing?>()
+  prove heats == physics.heats_after(model, 0)
   for at, inlet in inlets {
+    invariant crossings.size == at
+    invariant every i in 0..at { is_first_crossing(model, inlets[i], 0, crossings[i]) }
+
     starts_over = heats[inlet.zone] > limits[at]
     crossings.push(if starts_over { Crossing { step: 0, time: 0s } } else { none })
   }
 
+  var alarms = lowest_limits_left(heats.size, inlets, limits, crossings)
   for step in 0..steps {
+    invariant heats == physics.heats_after(model, step)
+    invariant if step > 0 { before == physics.heats_after(model, step - 1) }
+    invariant crossings.size == inlets.size and alarms.size == heats.size
+    invariant every i, inlet in inlets { is_first_crossing(model, inlet, step, crossings[i]) }
+    invariant every i, inlet in inlets {
+      if crossings[i] is none { alarms[inlet.zone] <= limits[i] }
+    }
+
     next = heat.after_step(model, step, heats)
     before = replace(edit heats, next)
-    for at, held in heats { peaks[at] = max(peaks[at], held) }
+    var is_alarmed = false
+    for at, held in heats {
+      invariant is_alarmed or every i in 0..at { heats[i] <= alarms[i] }
+
+      peaks[at] = max(peaks[at], held)
+      if held > alarms[at] { is_alarmed = true }
+    }
+
+    // There are many more racks than zones, so they're only looked at when one has crossed.
+    if not is_alarmed { continue }
     for at, inlet in inlets {
+      invariant crossings.size == inlets.size
+      invariant every i in 0..at { is_first_crossing(model, inlets[i], step + 1, crossings[i]) }
+      invariant every i in at..inlets.size {
+        is_first_crossing(model, inlets[i], step, crossings[i])
+      }
+
       if heats[inlet.zone] > limits[at] and crossings[at] is none {
         time = crossing_time(model, step, before[inlet.zone], limits[at], heats[inlet.zone])
         crossings[at] = Crossing { step: step + 1, time }
       }
     }
+
+    alarms = lowest_limits_left(heats.size, inlets, limits, crossings)
   }
 
   Run { crossings, peaks, before_last_step: before, at_end: heats }
+}
+
+// Returns each zone's lowest limit that hasn't been crossed yet.
+fn lowest_limits_left(
+  zone_count: Size,
+  inlets: [Inlet],
+  limits: [Heat],
+  crossings: [Crossing?],
+) -> List<Heat> {
+  require limits.size == inlets.size, crossings.size == inlets.size
+  require inlets.all(inlet => inlet.zone < zone_count)
+  claim result.size == zone_count
+  claim every at, inlet in inlets {
+    if crossings[at] is none { result[inlet.zone] <= limits[at] }
+  }
+
+  var lowest = List.filled(zone_count, i128.max_value())
+  for at, inlet in inlets {
+    if crossings[at] is none { lowest[inlet.zone] = min(lowest[inlet.zone], limits[at]) }
+  }
+
+  lowest
 }
 
 // Heat changes at a steady rate during a step. Finding the moment puts two racks in the right order
