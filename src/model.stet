@@ -51,8 +51,25 @@ pub data TooLittleMass { zone: Text }
 pub fn temperature_of(celsius: Celsius) -> Temperature { i128(celsius.units) * (degree / 100) }
 fn power_of(kilowatts: Kilowatts) -> Power { i128(kilowatts.units) * (kilowatt / 1000) }
 
+// Whether `cooler` stands for `unit`, and begins with the first step that's wholly after its delay.
+spec fn stands_for(cooler: Cooler, unit: Unit, steps_per_second: Int) -> Bool {
+  delay_ms = if unit.duty is :standby(delay) { delay.units } else { 0 }
+  cooler.zone == unit.zone
+    and cooler.capacity == unit.capacity.units * 1_000_000_000_000  // Watts, as picowatts.
+    and (cooler.first_step - 1) * 1000 < delay_ms * steps_per_second <= cooler.first_step * 1000
+}
+
 // Builds the model of `room` after the unit at position `failed` has stopped.
 pub fn Model.after_failure(room: Room, failed: Size) -> Model {
+  require failed < room.units.size
+
+  // Every unit but the failed one is there, once, and none starts before its delay has passed.
+  claim if succeeds {
+    result.coolers.size == room.units.size - 1 and every at, unit in room.units.without(failed) {
+      stands_for(result.coolers[at], unit, result.steps_per_second)
+    }
+  }
+
   links = room.airflows.filter(airflow => airflow.flow > 0).map(airflow => Link {
     from: airflow.from,
     to: airflow.to,
@@ -70,16 +87,16 @@ pub fn Model.after_failure(room: Room, failed: Size) -> Model {
     })
   }
 
-  var coolers = List<Cooler>()
-  for at, unit in room.units {
-    if at != failed { coolers.push(cooler_of(unit, steps_per_second)) }
-  }
-
+  var survivors = copy room.units
+  _ = survivors.remove(failed)
+  coolers = survivors.map(unit => cooler_of(unit, steps_per_second))
   Model { steps_per_second, zones, links, coolers }
 }
 
 // A delay that ends partway through a step is rounded up, so that a unit never starts early.
 fn cooler_of(unit: Unit, steps_per_second: Size) -> Cooler {
+  claim stands_for(result, unit, steps_per_second)
+
   first_step = match unit.duty {
     :running => 0
     :standby(delay) => (delay.units * steps_per_second).ceil_div(1000)
