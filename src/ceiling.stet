@@ -76,12 +76,16 @@ fn check(model: Model, step: Int, heats: [Heat], ceilings: [Temperature]) -> Lis
 
   capacities = heat.capacities(model, step)
   gains = heat.air_gains(model.links, ceilings)
+
+  // A search that failed may leave a ceiling so high that its heat would overflow, so this compares
+  // temperatures.
+  temperatures = heat.temperatures(model.zones, heats)
   var holds = List<Bool>()
   for at, zone in model.zones {
     holds.push(
-      heats[at] <= ceilings[at] * zone.mass
+      temperatures[at] <= ceilings[at]
         and excess(zone, ceilings[at], gains[at], capacities[at]) <= 0
-        // Or one step could overshoot.
+        // With more air than this, one step could overshoot the ceiling.
         and total_conductance(model.links, at) <= zone.mass
     )
   }

@@ -116,3 +116,29 @@ test "agrees with a plain simulation" (zones: [SomeZone; 3], units: [SomeUnit; 3
     }
   }
 }
+
+// These come from the whole of each number's range.
+data AnyZone {
+  start: Celsius,
+  setpoint: Celsius,
+  mass: KilojoulesPerDegree,
+  flow: CubicMetersPerSecond,
+  heat: Kilowatts,
+  capacity: Kilowatts,
+  duty: Duty,
+}
+
+test "no room that a file can describe overflows" (any_zones: [AnyZone; 3], limit: Celsius) {
+  set_time_limit(120s)
+  var zones = List<Zone>(), airflows = List<Airflow>(), units = List<Unit>(), racks = List<Rack>()
+  for at, zone in any_zones {
+    zones.push(Zone { name: "", start: zone.start, setpoint: zone.setpoint, mass: zone.mass })
+    airflows.push(Airflow { from: at, to: (at + 1) % 3, flow: zone.flow })
+    units.push(Unit { name: "", zone: at, capacity: zone.capacity, duty: zone.duty })
+    racks.push(Rack { name: "", zone: at, heat: zone.heat, limit })
+  }
+
+  room = Room { zones, airflows, units, racks }
+  failures = fail_each_unit(room, 2) catch model.TooLittleMass(_) { return }
+  expect failures.size == units.count(unit => unit.duty is :running)
+}

@@ -72,3 +72,15 @@ test "a zone that levels off below the limit is safe only when it has stopped wa
   expect verdicts(room, 10m) == [:still_warming, :safe]
   expect verdicts(room, 1h + each(0..5) * 1s) == [:safe, :safe]
 }
+
+test "the search for a ceiling survives the hottest racks beside the heaviest zone" {
+  room = """
+    zone light start=1000C mass=0.001kJ/K
+    zone heavy start=-100C mass=1000000000kJ/K
+    air light heavy flow=0.001m3/s
+    unit crac zone=light capacity=1000000kW
+    rack a1 zone=light heat=1000000kW limit=1000C
+    rack a2 zone=heavy heat=1000000kW limit=1000C
+    """
+  expect verdicts(room, 1h) is [:overheats(_), :still_warming]
+}
