@@ -42,11 +42,12 @@ fn worst_first(outcomes: [Outcome]) -> List<Finding> {
   findings
 }
 
-fn rank(verdict: Verdict) -> (Int, Duration) {
+// The step puts a rack that starts over its limit above one that starts exactly at it.
+fn rank(verdict: Verdict) -> (Int, Duration, Int) {
   match verdict {
-    :overheats(crossing) => (0, crossing.time)
-    :still_warming => (1, 0s)
-    :not_shown_safe => (2, 0s)
-    :safe => (3, 0s)
+    :overheats(crossing) => (0, crossing.time, crossing.step)
+    :still_warming => (1, 0s, 0)
+    :not_shown_safe => (2, 0s, 0)
+    :safe => (3, 0s, 0)
   }
 }

@@ -1,6 +1,7 @@
 import ./room { Airflow, Celsius, CubicMetersPerSecond, Duty, KilojoulesPerDegree, Kilowatts }
 import ./room { Rack, Seconds, Unit, Zone }
 import ./room_file
+import ./run { Crossing }
 
 test "each running unit fails alone, and racks come in the order they overheat" {
   room = room_file.parse("""
@@ -18,9 +19,24 @@ test "each running unit fails alone, and racks come in the order they overheat" 
 
   failures = fail_each_unit(room, 600)
   expect failures.map(failure => failure.unit) == [0, 2]
-  expect failures[0].findings.map(finding => (finding.rack, rank(finding.outcome.verdict)))
-    == [(4, (0, 120s)), (2, (0, 300s)), (3, (0, 300s)), (1, (1, 0s)), (0, (3, 0s))]
+  expect failures[0].findings.map(finding => (finding.rack, finding.outcome.verdict)) == [
+    (4, :overheats(Crossing { step: 1201, time: 120s })),
+    (2, :overheats(Crossing { step: 3001, time: 300s })),
+    (3, :overheats(Crossing { step: 3001, time: 300s })),
+    (1, :still_warming),
+    (0, :safe),
+  ]
   expect failures[1].findings.all(finding => finding.outcome.verdict is :safe)
+}
+
+test "a rack that starts over its limit comes before one that starts at it" {
+  room = room_file.parse("""
+    zone closet start=27C mass=600kJ/K
+    unit crac zone=closet capacity=20kW
+    rack at-limit zone=closet heat=5kW limit=27C
+    rack over zone=closet heat=5kW limit=26C
+    """)
+  expect fail_each_unit(room, 1)[0].findings.map(finding => finding.rack) == [1, 0]
 }
 
 // Generated rooms have three zones, and numbers of the size that makes things happen in a minute.
