@@ -46,7 +46,8 @@ test "a rack that's still warming exits with 3, and isn't called safe" with scen
     Rack  Zone     Limit    Peak  At end  Result
     a1    closet  27.00C  23.00C  23.00C  undecided: still warming
 
-    An undecided rack may yet overheat. A longer run (--for) may settle it.
+    An undecided rack may yet overheat. A longer run (--for) may settle it,
+    unless the units that are left have no capacity to spare.
 
     """
   with_tool(() => {

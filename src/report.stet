@@ -38,7 +38,8 @@ pub fn render(room: Room, failures: [Failure], duration: Duration) -> Text {
   }
 
   if failures.any(failure => count_undecided(failure) > 0) {
-    report += "\nAn undecided rack may yet overheat. A longer run (--for) may settle it.\n"
+    report += "\nAn undecided rack may yet overheat. A longer run (--for) may settle it,\n"
+    report += "unless the units that are left have no capacity to spare.\n"
   }
 
   report

@@ -84,3 +84,14 @@ test "the search for a ceiling survives the hottest racks beside the heaviest zo
     """
   expect verdicts(room, 1h) is [:overheats(_), :still_warming]
 }
+
+test "zones that share their cooling need some to spare before they can be shown safe" {
+  room = """
+    {closet}
+    zone hall start=22C mass=600kJ/K
+    air closet hall flow=7m3/s
+    unit other zone=hall capacity=10kW
+    """
+  expect verdicts(room, 1h) == [:not_shown_safe]
+  expect verdicts(room.replace("capacity=10kW", "capacity=10.001kW"), 1h) == [:safe]
+}
