@@ -18,3 +18,19 @@
 5. A rack that's called safe wouldn't overheat in a longer run either.
 6. Every running unit is failed in turn, and each time every rack is listed, soonest to overheat
    first.
+
+## Other rules that a user would notice
+- A rack that's exactly at its limit hasn't overheated. One that starts over it overheats at once.
+- The report rounds times down to a second, and temperatures up to a hundredth of a degree.
+- After the racks that overheat come those still warming, those that may warm later, and the safe
+  ones. Ties stay in the order of the file, and so do the failures.
+- If zones depend on each other's cooling, and what's left equals their heat to the watt, their racks
+  usually stay undecided however long the run is. One watt to spare is enough to settle it.
+- A delay that ends inside a step is rounded up to the next step.
+- A run lasts a whole number of seconds, from 1s to 720h.
+- A file is refused if it has no rack or no running unit, if two zones, two units or two racks have
+  the same name, or if a pair of zones has two `air` lines.
+- A zone needs 0.12 kJ/K of mass for each m3/s that it shares. A lighter one would have all its air
+  replaced in under a tenth of a second, so it's refused as a mistake.
+- Numbers have wide ranges that keep the arithmetic exact: -100C to 1000C, and up to 1000000kW,
+  1000000000kJ/K, 100000m3/s and 1000000s.

@@ -3,6 +3,43 @@
 Fails each running cooling unit in a server room in turn, and reports which racks overheat first,
 and how soon.
 
+    stet build                                # writes tmp/main
+    tmp/main examples/hall.room               # follows each failure for 4 hours
+    tmp/main --for 10m - < examples/hall.room # for 10 minutes, from standard input
+
+The first run prints:
+
+    Worst case: gpu-1 overheats 2m 31s after crac-1 fails.
+    Each failure was followed for 4h 00m 00s.
+
+    Failed unit  First to overheat   After  Overheat  Undecided  Safe
+    crac-1       gpu-1              2m 31s         1          0     3
+    crac-2       -                       -         0          0     4
+
+    If crac-1 fails:
+    Rack     Zone   Limit    Peak  At end  Result
+    gpu-1    west  25.00C  26.37C  22.00C  OVERHEATS after 2m 31s
+    web-1    west  32.00C  26.37C  22.00C  safe
+    store-1  east  27.00C  22.00C  22.00C  safe
+    net-1    east  35.00C  22.00C  22.00C  safe
+
+    If crac-2 fails:
+    Rack     Zone   Limit    Peak  At end  Result
+    gpu-1    west  25.00C  22.00C  22.00C  safe
+    web-1    west  32.00C  22.00C  22.00C  safe
+    store-1  east  27.00C  25.75C  25.75C  safe
+    net-1    east  35.00C  25.75C  25.75C  safe
+
+| Result | Meaning |
+|-|-|
+| `OVERHEATS` | Its zone went over the rack's limit, however briefly. |
+| `undecided: still warming` | It's within its limit so far, but its zone was warming when the run ended. |
+| `undecided: may warm later` | It isn't warming now, but it couldn't be shown to stay within its limit, as when a neighbor's heat is on its way. |
+| `safe` | It has stopped warming, and would stay within its limit however long the run. |
+
+The exit code is 0 if every rack is safe, 1 if any overheats, 3 if none does but some are undecided,
+2 for a mistake in the file or the command line, and 4 if the report couldn't be written.
+
 ## The room file
 Each line describes one thing, in any order, and `#` begins a comment. Numbers need their units.
 
@@ -13,3 +50,31 @@ Each line describes one thing, in any order, and `#` begins a comment. Numbers n
 | `unit NAME zone=ZONE capacity=60kW` | A running cooling unit. |
 | `standby NAME zone=ZONE capacity=60kW delay=90s` | A unit that starts this long after any failure. |
 | `rack NAME zone=ZONE heat=12kW limit=27C` | A rack, with the hottest air it may take in. |
+
+Temperatures may have two decimal places, and the other numbers three.
+
+## The model
+Each zone has one temperature, which is also its racks' inlet temperature. Racks give off their full
+heat throughout, and none leaves through walls. A cubic meter of air carries 1.2 kJ for each degree.
+Time moves in steps of a tenth of a second, or shorter ones if a zone is light for its airflow, and
+every rack is held against its limit at every step. A room of 100 zones, 100 units and 2,000 racks
+takes about 10 seconds on four cores.
+
+## What's proved, and what's tested
+These are proved of the stepped simulation, for every room:
+- Heat that leaves one zone through shared air arrives in another, exactly. In each step the room
+  keeps all of its racks' heat, apart from what the units that have started can remove.
+- A standby unit gives no cooling before its delay has passed, and the failed unit gives none.
+- A rack gets the verdict "overheats" exactly when it's over its limit at the start or after some
+  step of the run, and the first such step is the one that's found.
+- A rack whose zone gained a milliwatt or more in the last step doesn't get the verdict "safe".
+- A rack that gets the verdict "safe" is never over its limit, in a run of any length. The search
+  behind this verdict is checked on every call, and the proof is that the check is enough. That the
+  search succeeds in ordinary rooms is only tested.
+- Sorting a failure's racks loses none, and puts those that overheat first, soonest at the top.
+
+These are only tested: reading the file; converting temperatures, masses, airflows and rack heat to
+the simulation's units; choosing the step, and how closely the steps follow continuous time (within
+1% of an exact solution's time, and 0.06 degrees of a separate simulation); the moment of a crossing
+inside its step; peak temperatures; failing every running unit; and the report's text and exit code.
+Arithmetic is checked for overflow at run time, and is tested at the ends of each number's range.
