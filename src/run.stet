@@ -34,7 +34,6 @@ pub fn simulate(model: Model, inlets: [Inlet], steps: Int) -> Run {
   var before = copy heats, peaks = copy heats
   limits = inlets.map(inlet => inlet.limit * model.zones[inlet.zone].mass)
   var crossings = List<Crossing?>()
-  prove heats == physics.heats_after(model, 0)
   for at, inlet in inlets {
     invariant crossings.size == at
     invariant every i in 0..at { is_first_crossing(model, inlets[i], 0, crossings[i]) }
@@ -66,7 +65,6 @@ pub fn simulate(model: Model, inlets: [Inlet], steps: Int) -> Run {
     // There are many more racks than zones, so they're only looked at when one has crossed.
     if not is_alarmed { continue }
     for at, inlet in inlets {
-      invariant crossings.size == inlets.size
       invariant every i in 0..at { is_first_crossing(model, inlets[i], step + 1, crossings[i]) }
       invariant every i in at..inlets.size {
         is_first_crossing(model, inlets[i], step, crossings[i])

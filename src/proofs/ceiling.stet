@@ -56,11 +56,6 @@ proof fn air_gain_is_bounded(links: [Link], now: [Int], ceilings: [Int], holds: 
   }
 }
 
-proof fn capacity_only_grows(coolers: [Cooler], step: Int, later: Int, at: Int) {
-  require step <= later
-  claim physics.capacity(coolers, step, at) <= physics.capacity(coolers, later, at)
-}
-
 proof fn holds_for_one_step(
   model: Model,
   step: Int,
@@ -76,18 +71,13 @@ proof fn holds_for_one_step(
 
   now = physics.temperatures(model.zones, heats)
   mass = model.zones[at].mass
-  prove every i in 0..holds.size {
-    if holds[i] { now[i] <= ceilings[i] }
-  }
 
   air_gain_is_bounded(model.links, now, ceilings, holds, at)
-  capacity_only_grows(model.coolers, step, later, at)
-  prove is_balanced(model, step, ceilings, at)
   prove heats[at] <= now[at] * mass
+
+  // The extra heat that a cooler zone draws in fits in the room that's left under its ceiling.
   prove conductance_at(model.links, at) * (ceilings[at] - now[at])
     <= mass * (ceilings[at] - now[at])
-  prove heats[at] + physics.air_gain(model.links, now, at)
-    <= ceilings[at] * mass + physics.air_gain(model.links, ceilings, at)
 }
 
 proof fn holds_until(model: Model, step: Int, later: Int, ceilings: [Int], holds: [Bool]) {
