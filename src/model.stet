@@ -3,11 +3,14 @@
 // They're whole numbers, so that heat can be moved without losing any. Temperatures are in
 // billionths of a degree, and power is in picowatts. Heat is in picowatts times steps, so one step
 // adds a zone's net power to its heat, with nothing to multiply or round.
-import ./room { Celsius, Kilowatts, Room, Unit }
+import ./room { Airflow, Celsius, Kilowatts, Rack, Room, Unit }
+
+part proofs/model
 
 pub type Temperature = i128
 pub type Power = i128
 pub type Heat = i128
+pub type StepsPerSecond = Int where 10 <= it <= max_steps_per_second
 
 pub const degree = 1_000_000_000
 pub const kilowatt = 1_000_000_000_000_000
@@ -37,7 +40,7 @@ pub data Cooler { zone: Size, capacity: Power, first_step: Int } where capacity 
 pub data Inlet { zone: Size, limit: Temperature }
 
 pub data Model {
-  steps_per_second: Size,
+  steps_per_second: StepsPerSecond,
   zones: List<Zone>,
   links: List<Link>,
   coolers: List<Cooler>,
@@ -59,6 +62,44 @@ spec fn stands_for(cooler: Cooler, unit: Unit, steps_per_second: Int) -> Bool {
     and (cooler.first_step - 1) * 1000 < delay_ms * steps_per_second <= cooler.first_step * 1000
 }
 
+spec fn watts_in(racks: [Rack], zone: Int) -> Int {
+  racks.sum(rack => if rack.zone == zone { rack.heat.units } else { 0 })
+}
+
+// Whether `zone` stands for the room's zone at position `at`, with the heat of just its own racks.
+spec fn is_zone_of(zone: Zone, room: Room, at: Int, steps_per_second: Int) -> Bool {
+  given = room.zones.get(at) else return false
+  zone.start == given.start.units * 10_000_000  // Hundredths of a degree, as billionths.
+    and zone.setpoint == given.setpoint.units * 10_000_000
+    // A joule for each degree is 1,000 picojoules for each billionth.
+    and zone.mass == given.mass.units * 1000 * steps_per_second
+    and zone.load == watts_in(room.racks, at) * 1_000_000_000_000
+}
+
+// A liter a second carries 1.2 W for each degree, which is 1,200 picowatts for each billionth.
+spec fn is_link_of(link: Link, airflow: Airflow) -> Bool {
+  link.from == airflow.from
+    and link.to == airflow.to
+    and link.conductance == airflow.flow.units * 1200
+}
+
+// Whether every airflow that moves any air has its link, and there's no other.
+spec fn are_links_of(links: [Link], airflows: [Airflow]) -> Bool {
+  moving = airflows.filter(airflow => airflow.flow.units != 0)
+  links.size == moving.size and every at, link in links { is_link_of(link, moving[at]) }
+}
+
+spec fn liters_shared(airflows: [Airflow], zone: Int) -> Int {
+  airflows.sum(air => if air.from == zone or air.to == zone { air.flow.units } else { 0 })
+}
+
+// Whether a zone has under 0.12 kJ/K for each m3/s, which is 0.12 J/K for each liter a second.
+pub spec fn has_too_little_mass(room: Room) -> Bool {
+  any at, zone in room.zones {
+    zone.mass.units * 100 < liters_shared(room.airflows, at) * 12
+  }
+}
+
 // Builds the model of `room` after the unit at position `failed` has stopped.
 pub fn Model.after_failure(room: Room, failed: Size) -> Model {
   require failed < room.units.size
@@ -69,6 +110,26 @@ pub fn Model.after_failure(room: Room, failed: Size) -> Model {
       stands_for(result.coolers[at], unit, result.steps_per_second)
     }
   }
+
+  claim if succeeds {
+    result.zones.size == room.zones.size
+      and every at, zone in result.zones { is_zone_of(zone, room, at, result.steps_per_second) }
+  }
+
+  // No rack's heat is lost, or counted twice.
+  claim if succeeds {
+    result.zones.sum(zone => zone.load)
+      == room.racks.sum(rack => rack.heat.units) * 1_000_000_000_000
+  }
+
+  claim if succeeds { are_links_of(result.links, room.airflows) }
+
+  // No step exchanges more than a hundredth of a zone's heat.
+  claim if succeeds {
+    every at, zone in result.zones { liters_shared(room.airflows, at) * 1200 * 100 <= zone.mass }
+  }
+
+  claim fails == has_too_little_mass(room)
 
   links = room.airflows.filter(airflow => airflow.flow > 0).map(airflow => Link {
     from: airflow.from,
@@ -87,6 +148,7 @@ pub fn Model.after_failure(room: Room, failed: Size) -> Model {
     })
   }
 
+  proof each_rack_is_in_one_zone(room, zones, steps_per_second)
   var survivors = copy room.units
   _ = survivors.remove(failed)
   coolers = survivors.map(unit => cooler_of(unit, steps_per_second))
@@ -106,9 +168,23 @@ fn cooler_of(unit: Unit, steps_per_second: Size) -> Cooler {
 }
 
 // The result is a multiple of 10, so that a delay in tenths of a second ends exactly on a step.
-fn choose_steps_per_second(room: Room, links: [Link]) -> Size {
+fn choose_steps_per_second(room: Room, links: [Link]) -> StepsPerSecond {
+  proved require are_links_of(links, room.airflows)
+  claim fails == has_too_little_mass(room)
+  claim if succeeds {
+    every at, zone in room.zones {
+      liters_shared(room.airflows, at) * 120 <= zone.mass.units * result
+    }
+  }
+
   var steps = 10
   for at, zone in room.zones {
+    invariant 10 <= steps <= 1000
+    invariant every i in 0..at {
+      liters_shared(room.airflows, i) * 120 <= room.zones[i].mass.units * steps
+    }
+
+    proof links_carry_the_shared_air(links, room.airflows, at)
     exchanged = total_conductance(links, at) * steps_per_exchange
     needed = exchanged.ceil_div(zone.mass.units * millijoules_in_a_joule)
     if needed > max_steps_per_second { fail TooLittleMass { zone: zone.name } }
