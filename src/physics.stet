@@ -60,6 +60,22 @@ pub spec fn heats_after(model: Model, steps: Int) -> [Int] {
   range_list(0, model.zones.size).map(at => next_heat(model, steps - 1, before, at))
 }
 
+pub spec fn heat_after(model: Model, zone: Int, steps: Int) -> Int {
+  heats_after(model, steps).get(zone) else 0
+}
+
+// The most heat that a zone holds, at the start or after any of the first `steps` steps.
+pub spec fn peak_heat(model: Model, zone: Int, steps: Int) -> Int {
+  decreases steps
+  claim every step in 0..=steps { heat_after(model, zone, step) <= result }
+  claim if steps >= 0 {
+    any step in 0..=steps { heat_after(model, zone, step) == result }
+  }
+
+  now = heat_after(model, zone, steps)
+  if steps <= 0 { now } else { max(peak_heat(model, zone, steps - 1), now) }
+}
+
 pub spec fn is_over_limit(model: Model, inlet: Inlet, steps: Int) -> Bool {
   zone = model.zones.get(inlet.zone) else return false
   heats_after(model, steps)[inlet.zone] > inlet.limit * zone.mass

@@ -27,6 +27,8 @@ pub fn simulate(model: Model, inlets: [Inlet], steps: Int) -> Run {
   require steps >= 1, inlets.all(inlet => inlet.zone < model.zones.size)
   claim result.at_end == physics.heats_after(model, steps)
   claim result.before_last_step == physics.heats_after(model, steps - 1)
+  claim result.peaks.size == model.zones.size
+  claim every zone, peak in result.peaks { peak == physics.peak_heat(model, zone, steps) }
   claim result.crossings.size == inlets.size
   claim every at, inlet in inlets { is_first_crossing(model, inlet, steps, result.crossings[at]) }
 
@@ -46,6 +48,8 @@ pub fn simulate(model: Model, inlets: [Inlet], steps: Int) -> Run {
   for step in 0..steps {
     invariant heats == physics.heats_after(model, step)
     invariant if step > 0 { before == physics.heats_after(model, step - 1) }
+    invariant peaks.size == heats.size
+    invariant every zone, peak in peaks { peak == physics.peak_heat(model, zone, step) }
     invariant crossings.size == inlets.size and alarms.size == heats.size
     invariant every i, inlet in inlets { is_first_crossing(model, inlet, step, crossings[i]) }
     invariant every i, inlet in inlets {
@@ -57,6 +61,9 @@ pub fn simulate(model: Model, inlets: [Inlet], steps: Int) -> Run {
     var is_alarmed = false
     for at, held in heats {
       invariant is_alarmed or every i in 0..at { heats[i] <= alarms[i] }
+      invariant peaks.size == heats.size
+      invariant every i in 0..at { peaks[i] == physics.peak_heat(model, i, step + 1) }
+      invariant every i in at..peaks.size { peaks[i] == physics.peak_heat(model, i, step) }
 
       peaks[at] = max(peaks[at], held)
       if held > alarms[at] { is_alarmed = true }

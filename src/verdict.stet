@@ -33,11 +33,24 @@ pub spec fn is_true_of(verdict: Verdict, model: Model, inlet: Inlet, steps: Int)
   }
 }
 
+// Whether `outcome` has the highest and the last temperature of the inlet's zone.
+pub spec fn has_temperatures_of(outcome: Outcome, model: Model, inlet: Inlet, steps: Int) -> Bool {
+  zone = model.zones.get(inlet.zone) else return false
+  outcome.peak == physics.temperature(zone, physics.peak_heat(model, inlet.zone, steps))
+    and outcome.at_end == physics.temperature(zone, physics.heat_after(model, inlet.zone, steps))
+}
+
 // Returns an outcome for each inlet.
 pub fn judge(model: Model, inlets: [Inlet], steps: Int) -> List<Outcome> {
   require steps >= 1, inlets.all(inlet => inlet.zone < model.zones.size)
   claim result.size == inlets.size
   claim every at, inlet in inlets { is_true_of(result[at].verdict, model, inlet, steps) }
+  claim every at, inlet in inlets { has_temperatures_of(result[at], model, inlet, steps) }
+
+  // A peak never contradicts the verdict beside it.
+  claim every at, inlet in inlets {
+    (result[at].peak > inlet.limit) == (result[at].verdict is :overheats(_))
+  }
 
   // A rack that's called safe is never over its limit, however long the run had been.
   claim every at, inlet in inlets {
