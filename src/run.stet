@@ -13,14 +13,66 @@ pub data Run {
   at_end: List<Heat>,
 }
 
-// Whether `crossing` is the first of the first `steps` steps to end over the limit, if any does.
+// Whether `time` is the moment, rounded down to a microsecond, at which heat reaches `limit` as it
+// rises steadily from `before` to `after` in the step that follows the first `steps`.
+spec fn is_moment_of(
+  time: Duration,
+  steps_per_second: Int,
+  steps: Int,
+  before: Int,
+  limit: Int,
+  after: Int,
+) -> Bool {
+  rise = after - before
+  time.micros() * steps_per_second * rise
+    <= (steps * rise + limit - before) * 1_000_000
+    < (time.micros() + 1) * steps_per_second * rise
+}
+
+spec fn is_timed_right(model: Model, inlet: Inlet, crossing: Crossing) -> Bool {
+  zone = model.zones.get(inlet.zone) else return false
+  if crossing.step == 0 { return crossing.time == 0s }
+  before = physics.heat_after(model, inlet.zone, crossing.step - 1)
+  after = physics.heat_after(model, inlet.zone, crossing.step)
+  is_moment_of(
+    crossing.time,
+    model.steps_per_second,
+    crossing.step - 1,
+    before,
+    inlet.limit * zone.mass,
+    after,
+  )
+}
+
+// Whether `crossing` is the first of the first `steps` steps to end over the limit, if any does,
+// and has the moment in that step when the limit was reached.
 pub spec fn is_first_crossing(model: Model, inlet: Inlet, steps: Int, crossing: Crossing?) -> Bool {
   match crossing {
     none => every step in 0..=steps { not physics.is_over_limit(model, inlet, step) }
     some(first) => 0 <= first.step <= steps
       and physics.is_over_limit(model, inlet, first.step)
+      and is_timed_right(model, inlet, first)
       and every step in 0..first.step { not physics.is_over_limit(model, inlet, step) }
   }
+}
+
+// Nobody is told that they have longer than they do: the rack is within its limit after every step
+// that has ended by the crossing's time. And that time is no earlier than the last such step's end,
+// but for rounding.
+pub proof fn is_within_limit_until_crossing(
+  model: Model,
+  inlet: Inlet,
+  steps: Int,
+  crossing: Crossing,
+) {
+  require is_first_crossing(model, inlet, steps, crossing), crossing.step > 0
+  claim every step in 0..=steps {
+    if step * 1_000_000 <= crossing.time.micros() * model.steps_per_second {
+      not physics.is_over_limit(model, inlet, step)
+    }
+  }
+
+  claim (crossing.step - 1) * 1_000_000 < (crossing.time.micros() + 1) * model.steps_per_second
 }
 
 pub fn simulate(model: Model, inlets: [Inlet], steps: Int) -> Run {
@@ -114,7 +166,8 @@ fn lowest_limits_left(
 // Heat changes at a steady rate during a step. Finding the moment puts two racks in the right order
 // even if they cross in the same step.
 fn crossing_time(model: Model, step: Int, before: Heat, limit: Heat, after: Heat) -> Duration {
-  require before <= limit < after
+  require step >= 0, before <= limit < after
+  claim is_moment_of(result, model.steps_per_second, step, before, limit, after)
 
   millionths_of_step = Int((limit - before) * 1_000_000 / (after - before))
   (step * 1_000_000 + millionths_of_step) / model.steps_per_second * 1us
