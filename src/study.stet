@@ -1,14 +1,54 @@
 // Fails each running unit in turn, and puts the racks in the order they overheat.
 import cores
 import ./model { Inlet, Model, temperature_of }
-import ./room { Room }
+import ./room { Rack, Room }
 import ./verdict { Outcome, Verdict }
 
 // `rack` and `unit` are positions in the room.
 pub data Finding { rack: Size, outcome: Outcome }
 pub data Failure { unit: Size, findings: List<Finding> }
 
+// Whether `outcome` is what happens to `rack`, in its own zone and against its own limit, in a run
+// of `seconds`.
+spec fn is_outcome_of(outcome: Outcome, rack: Rack, model: Model, seconds: Int) -> Bool {
+  inlet = Inlet { zone: rack.zone, limit: rack.limit.units * 10_000_000 }
+  steps = seconds * model.steps_per_second
+  verdict.is_true_of(outcome.verdict, model, inlet, steps)
+    and verdict.has_temperatures_of(outcome, model, inlet, steps)
+    and (outcome.verdict is not :safe or verdict.is_never_over_limit(model, inlet))
+}
+
+// Whether `findings` has each of the racks once, with its true outcome.
+spec fn are_findings_of(findings: [Finding], racks: [Rack], model: Model, seconds: Int) -> Bool {
+  findings.size == racks.size
+    and (every rack in 0..racks.size {
+      any finding in findings { finding.rack == rack }
+    })
+    and every finding in findings {
+      finding.rack < racks.size
+        and is_outcome_of(finding.outcome, racks[finding.rack], model, seconds)
+    }
+}
+
 pub fn fail_each_unit(room: Room, seconds: Int) -> List<Failure> {
+  // Each running unit is failed once, in the order of the file, and no standby is.
+  claim if succeeds {
+    result.map(failure => Int(failure.unit))
+      == range_list(0, room.units.size).filter(at => room.units[at].duty is :running)
+  }
+
+  claim if succeeds {
+    every failure in result {
+      failure.unit < room.units.size
+        and are_findings_of(
+          failure.findings,
+          room.racks,
+          Model.after_failure(room, failure.unit),
+          seconds,
+        )
+    }
+  }
+
   var running = List<Size>()
   for at, unit in room.units {
     if unit.duty is :running { running.push(at) }
@@ -18,6 +58,13 @@ pub fn fail_each_unit(room: Room, seconds: Int) -> List<Failure> {
 }
 
 fn fail_unit(room: Room, unit: Size, seconds: Int) -> List<Finding> {
+  require unit < room.units.size
+  claim if succeeds {
+    are_findings_of(result, room.racks, Model.after_failure(room, unit), seconds)
+  }
+
+  claim fails == model.has_too_little_mass(room)
+
   failed = Model.after_failure(room, unit)
   inlets = room.racks.map(rack => Inlet { zone: rack.zone, limit: temperature_of(rack.limit) })
   worst_first(verdict.judge(failed, inlets, seconds * failed.steps_per_second))
@@ -27,6 +74,9 @@ fn fail_unit(room: Room, unit: Size, seconds: Int) -> List<Finding> {
 fn worst_first(outcomes: [Outcome]) -> List<Finding> {
   claim result.size == outcomes.size
   claim every rack, outcome in outcomes { result.has(Finding { rack, outcome }) }
+  claim every finding in result {
+    finding.rack < outcomes.size and finding.outcome == outcomes[finding.rack]
+  }
 
   // Only a rack that overheats as soon or sooner is listed above one that overheats.
   claim every below in 0..result.size {

@@ -155,6 +155,14 @@ test "no room that a file can describe overflows" (any_zones: [AnyZone; 3], limi
   }
 
   room = Room { zones, airflows, units, racks }
-  failures = fail_each_unit(room, 2) catch model.TooLittleMass(_) { return }
+  failures = fail_each_unit(room, 2) catch model.TooLittleMass(_) {
+    // Each zone has its own airflow, and that of the zone before it.
+    expect [0, 1, 2].any(at => {
+      zones[at].mass * 100 < (airflows[at].flow + airflows[(at + 2) % 3].flow) * 12
+    })
+
+    return
+  }
+
   expect failures.size == units.count(unit => unit.duty is :running)
 }

@@ -40,6 +40,12 @@ pub spec fn has_temperatures_of(outcome: Outcome, model: Model, inlet: Inlet, st
     and outcome.at_end == physics.temperature(zone, physics.heat_after(model, inlet.zone, steps))
 }
 
+pub spec fn is_never_over_limit(model: Model, inlet: Inlet) -> Bool {
+  every step: Int {
+    if step >= 0 { not physics.is_over_limit(model, inlet, step) }
+  }
+}
+
 // Returns an outcome for each inlet.
 pub fn judge(model: Model, inlets: [Inlet], steps: Int) -> List<Outcome> {
   require steps >= 1, inlets.all(inlet => inlet.zone < model.zones.size)
@@ -54,11 +60,7 @@ pub fn judge(model: Model, inlets: [Inlet], steps: Int) -> List<Outcome> {
 
   // A rack that's called safe is never over its limit, however long the run had been.
   claim every at, inlet in inlets {
-    if result[at].verdict is :safe {
-      every step: Int {
-        if step >= 0 { not physics.is_over_limit(model, inlet, step) }
-      }
-    }
+    if result[at].verdict is :safe { is_never_over_limit(model, inlet) }
   }
 
   finished = run.simulate(model, inlets, steps)
