@@ -6,7 +6,29 @@ import ./verdict { Outcome, Verdict }
 
 // `rack` and `unit` are positions in the room.
 pub data Finding { rack: Size, outcome: Outcome }
-pub data Failure { unit: Size, findings: List<Finding> }
+
+pub type Failure { pub readonly unit: Size, pub readonly findings: List<Finding> }
+  claim is_worst_first(@findings)
+
+// Racks that overheat come first, soonest at the top, and the safe ones come last. Racks that tie
+// stay in the order of the file.
+spec fn belongs_above(above: Finding, below: Finding) -> Bool {
+  is_earlier_in_file = above.rack < below.rack
+  match (above.outcome.verdict, below.outcome.verdict) {
+    (:overheats(sooner), :overheats(later)) if sooner.time != later.time => sooner.time < later.time
+    (:overheats(sooner), :overheats(later)) if sooner.step != later.step => sooner.step < later.step
+    (:overheats(_), :overheats(_)) => is_earlier_in_file
+    (:overheats(_), _) => true
+    (:still_warming, :not_shown_safe | :safe) | (:not_shown_safe, :safe) => true
+    (same, other) => same == other and is_earlier_in_file
+  }
+}
+
+spec fn is_worst_first(findings: [Finding]) -> Bool {
+  every below in 0..findings.size {
+    every above in 0..below { belongs_above(findings[above], findings[below]) }
+  }
+}
 
 // Whether `outcome` is what happens to `rack`, in its own zone and against its own limit, in a run
 // of `seconds`.
@@ -63,6 +85,7 @@ fn fail_unit(room: Room, unit: Size, seconds: Int) -> List<Finding> {
     are_findings_of(result, room.racks, Model.after_failure(room, unit), seconds)
   }
 
+  claim if succeeds { is_worst_first(result) }
   claim fails == model.has_too_little_mass(room)
 
   failed = Model.after_failure(room, unit)
@@ -70,8 +93,8 @@ fn fail_unit(room: Room, unit: Size, seconds: Int) -> List<Finding> {
   worst_first(verdict.judge(failed, inlets, seconds * failed.steps_per_second))
 }
 
-// Racks that tie stay in the order of the file.
 fn worst_first(outcomes: [Outcome]) -> List<Finding> {
+  claim is_worst_first(result)
   claim result.size == outcomes.size
   claim every rack, outcome in outcomes { result.has(Finding { rack, outcome }) }
   claim every finding in result {
