@@ -30,6 +30,8 @@ pub fn conclusion(failures: [Failure]) -> Conclusion {
 }
 
 pub fn render(room: Room, failures: [Failure], duration: Duration) -> Text {
+  claim result.starts_with(headline(room, failures))
+
   var report =
     "{headline(room, failures)}\nEach failure was followed for {time_text(duration)}.\n\n"
   report += summary(room, failures)
@@ -47,14 +49,56 @@ pub fn render(room: Room, failures: [Failure], duration: Duration) -> Text {
 
 data Overheating { unit: Size, rack: Size, time: Duration }
 
+// Whether `found` is one of the failure's crossings, with its own unit, rack and time.
+spec fn happens_in(found: Overheating, failure: Failure) -> Bool {
+  found.unit == failure.unit and any finding in failure.findings {
+    finding.rack == found.rack
+      and finding.outcome.verdict is :overheats(crossing)
+      and crossing.time == found.time
+  }
+}
+
+// Whether no rack overheats sooner than `found`, or at all if that's none.
+spec fn has_nothing_sooner(failure: Failure, found: Overheating?) -> Bool {
+  every finding in failure.findings {
+    if finding.outcome.verdict is :overheats(crossing) {
+      found is some(first) and first.time <= crossing.time
+    }
+  }
+}
+
 fn first_overheating(failure: Failure) -> Overheating? {
+  claim if result is some(first) { happens_in(first, failure) }
+  claim has_nothing_sooner(failure, result)
+
   first = try failure.findings.first()
   :overheats(crossing) = first.outcome.verdict else return none
   Overheating { unit: failure.unit, rack: first.rack, time: crossing.time }
 }
 
+fn worst_case(failures: [Failure]) -> Overheating? {
+  claim if result is some(worst) {
+    any failure in failures { happens_in(worst, failure) }
+  }
+
+  claim every failure in failures { has_nothing_sooner(failure, result) }
+
+  failures.filter_map(first_overheating).min_by(first => first.time)
+}
+
 fn headline(room: Room, failures: [Failure]) -> Text {
-  if failures.filter_map(first_overheating).min_by(first => first.time) is some(worst) {
+  claim if worst_case(failures) is some(worst) {
+    result
+      == "Worst case: {room.racks[worst.rack].name} overheats {time_text(worst.time)} "
+        + "after {room.units[worst.unit].name} fails."
+  }
+
+  // It never reassures anyone wrongly, and never raises a false alarm.
+  claim result.starts_with("Worst case: ") == (conclusion(failures) is :some_overheat)
+  claim (result == "Every rack is safe, whichever unit fails.")
+    == (conclusion(failures) is :all_safe)
+
+  if worst_case(failures) is some(worst) {
     rack = room.racks[worst.rack].name
     unit = room.units[worst.unit].name
     "Worst case: {rack} overheats {time_text(worst.time)} after {unit} fails."
@@ -106,6 +150,9 @@ fn rack_table(room: Room, failure: Failure) -> Text {
 }
 
 fn verdict_text(verdict: Verdict) -> Text {
+  claim (result == "safe") == (verdict is :safe)
+  claim result.starts_with("OVERHEATS") == (verdict is :overheats(_))
+
   match verdict {
     :overheats(crossing) if crossing.step == 0 => "OVERHEATS from the start"
     :overheats(crossing) => "OVERHEATS after {time_text(crossing.time)}"
