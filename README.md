@@ -38,7 +38,8 @@ The first run prints:
 | `safe` | It has stopped warming, and would stay within its limit however long the run. |
 
 The exit code is 0 if every rack is safe, 1 if any overheats, 3 if none does but some are undecided,
-2 for a mistake in the file or the command line, and 4 if the report couldn't be written.
+2 for a mistake in the file or the command line, and 4 if the report couldn't be written. If the
+reader closes the pipe early, as `head` may, it stops quietly with 141, like other commands.
 
 ## The room file
 Each line describes one thing, in any order, and `#` begins a comment. Numbers need their units.

@@ -31,6 +31,34 @@ fn report_error(code: u8, message: Str) -> u8 {
 }
 
 fn main() -> u8 {
+  // What's studied is the room that was read, for as long as was asked.
+  claim before study.fail_each_unit(studied, seconds) {
+    (any room_file.parse(_) returned parsed { parsed == studied })
+      and any cli.read<Options>(_, _, _, _, _) returned asked { asked.duration == seconds * 1s }
+  }
+
+  // The report is of that study.
+  claim before report.render(shown, found, duration) {
+    any study.fail_each_unit(studied, seconds) returned made {
+      studied == shown and made == found and seconds * 1s == duration
+    }
+  }
+
+  // Once there's a study, the exit code is its conclusion, unless the report was lost.
+  claim every study.fail_each_unit(_, _) returned found {
+    result == 4
+      or result == match report.conclusion(found) {
+        :all_safe => 0
+        :some_overheat => 1
+        :undecided => 3
+      }
+  }
+
+  // No conclusion is given without its whole report. (--help ends the program inside `cli.read`.)
+  claim if result is 0 | 1 | 3 {
+    any report.render(_, _, _) returned text { io.printed() == text.bytes }
+  }
+
   options = cli.read<Options>("ride-through") catch e { return cli.report(e) }
   name = options.file.text()
   bytes = io.reader_or_stdin(options.file.path()).read_all() catch e {

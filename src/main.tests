@@ -1,5 +1,5 @@
 // These tests run the real main on a simulated machine.
-import server/scenarios { CommandResult, run_command, write_file }
+import server/scenarios { CommandResult, run_command, start_command, write_file }
 
 const closet = """
   zone closet start=22C mass=600kJ/K
@@ -119,5 +119,15 @@ test "bad input exits with 2, and says where" with scenarios {
     expect run_command("duct.room") == refused(
       "duct.room: zone duct has too little mass for its airflow: it needs 0.12kJ/K for each m3/s"
     )
+  })
+}
+
+test "a closed pipe ends it with 141, even for a safe room" with scenarios {
+  with_tool(() => {
+    write_file("safe.room", "{closet}\nunit other zone=closet capacity=20kW")
+    expect run_command("safe.room --for 1s").exit_code == 0
+    tool = start_command("safe.room --for 1s", has_piped_output: true)
+    tool.close_output()
+    expect tool.wait_for_exit(1s) == 141
   })
 }

@@ -32,5 +32,8 @@ expect_text out 'still warming'
 expect_exit 2 "$PROGRAM" missing
 expect_text err 'no such file or folder'
 
+expect_exit 4 sh -c '"$PROGRAM" closet.room > /dev/full'
+expect_text err 'the report is incomplete'
+
 expect_exit 0 "$PROGRAM" --help
 expect_text out usage
