@@ -1,3 +1,5 @@
+import ./room { Celsius, CubicMetersPerSecond, KilojoulesPerDegree, Kilowatts }
+
 const sample = """
   # A line may name a zone that's further down.
   rack a1 zone=west heat=12.5kW limit=27C
@@ -24,6 +26,62 @@ test "reads every kind of line" {
   }
 }
 
+// These come from the whole of each number's range.
+type Place = Int where 0 <= it <= 2
+
+data AnyZone {
+  start: Celsius,
+  setpoint: Celsius?,
+  mass: KilojoulesPerDegree,
+  flow: CubicMetersPerSecond,
+}
+
+data AnyUnit { zone: Place, capacity: Kilowatts, duty: Duty }
+data AnyRack { zone: Place, heat: Kilowatts, limit: Celsius }
+
+test "reads back any room that's written, wherever its zones' lines are" (
+  any_zones: [AnyZone; 3],
+  any_units: List<AnyUnit>,
+  any_racks: [AnyRack; 4],
+  are_zones_last: Bool,
+) {
+  var zones = List<Zone>(), airflows = List<Airflow>(), zone_lines = "", other_lines = ""
+  for at, zone in any_zones {
+    zones.push(Zone {
+      name: "z{at}",
+      start: zone.start,
+      setpoint: zone.setpoint else zone.start,
+      mass: zone.mass,
+    })
+
+    setpoint = if zone.setpoint is some(given) { " setpoint={given}C" } else { "" }
+    zone_lines += "zone z{at} start={zone.start}C mass={zone.mass}kJ/K{setpoint}\n"
+
+    next = (at + 1) % 3
+    airflows.push(Airflow { from: min(at, next), to: max(at, next), flow: zone.flow })
+    other_lines += "air z{at} z{next} flow={zone.flow}m3/s\n"
+  }
+
+  var units = List<Unit>()
+  for at, unit in any_units + [AnyUnit { zone: 0, capacity: 1, duty: :running }] {
+    units.push(Unit { name: "u{at}", zone: unit.zone, capacity: unit.capacity, duty: unit.duty })
+    fields = "u{at} zone=z{unit.zone} capacity={unit.capacity}kW"
+    other_lines += match unit.duty {
+      :running => "unit {fields}\n"
+      :standby(delay) => "standby {fields} delay={delay}s\n"
+    }
+  }
+
+  var racks = List<Rack>()
+  for at, rack in any_racks {
+    racks.push(Rack { name: "r{at}", zone: rack.zone, heat: rack.heat, limit: rack.limit })
+    other_lines += "rack r{at} zone=z{rack.zone} heat={rack.heat}kW limit={rack.limit}C\n"
+  }
+
+  text = if are_zones_last { other_lines + zone_lines } else { zone_lines + other_lines }
+  expect parse(text) == Room { zones, airflows, units, racks }
+}
+
 test "reads a file with a byte-order mark, CR LF and tabs" {
   expect parse("\u{feff}" + sample.replace("\n", "\r\n").replace(" ", "\t")) == parse(sample)
 }
@@ -45,6 +103,11 @@ test "refuses a line of the wrong shape" {
   expect refusal("rack b zone=west heat=1kW") == "rack needs limit="
   expect refusal("standby s zone=west capacity=1kW") == "standby needs delay="
   expect refusal("unit u zone=west capacity=1kW delay=5s") == "unit has no field delay="
+  expect refusal("zone z start=1C mass=1kJ/K setpiont=0C") == "zone has no field setpiont="
+  expect refusal("air west east flow=1m3/s delay=5s") == "air has no field delay="
+  expect refusal("rack b zone=west heat=1kW limit=27C count=9") == "rack has no field count="
+  expect refusal("standby s zone=west capacity=1kW delay=5s setpoint=9C")
+    == "standby has no field setpoint="
   expect refusal("zone z start=1C start=2C") == "start= is given twice"
   expect refusal("zone \u{1b}[2J start=1C mass=1kJ/K") == "the line has a control character"
 }
@@ -53,6 +116,8 @@ test "refuses a name that's unknown or used twice" {
   expect refusal("rack b zone=north heat=1kW limit=27C") == "there's no zone named north"
   expect refusal("zone west start=1C mass=1kJ/K") == "there's already a zone named west"
   expect refusal("rack a1 zone=east heat=1kW limit=27C") == "there's already a rack named a1"
+  expect refusal("standby crac-1 zone=east capacity=1kW delay=1s")
+    == "there's already a unit named crac-1"
   expect refusal("unit crac-2 zone=east capacity=1kW") == "there's already a unit named crac-2"
   expect refusal("air west east flow=1m3/s") == "there's already an airflow between west and east"
   expect refusal("air west west flow=1m3/s") == "a zone can't share air with itself"
