@@ -1,3 +1,7 @@
+import ./room { Hundredths, Rack }
+import ./small_rooms { SomeUnit, SomeZone, room_of }
+import ./study { Finding }
+
 test "temperatures are rounded up to a hundredth" {
   expect temperature_text(27 * degree) == "27.00C"
   expect temperature_text(27 * degree + 1) == "27.01C"
@@ -10,4 +14,96 @@ test "times are rounded down to a second" {
   expect time_text(59.999s) == "59s"
   expect time_text(60s) == "1m 00s"
   expect time_text(25h + 2m + 3s) == "25h 02m 03s"
+}
+
+// Reads the words of a time, such as 1h 02m 03s.
+fn read_time(words: [Str]) -> Duration {
+  var time = 0s
+  for word in words {
+    count = word[..word.size - 1].to_int() else panic("it begins with a number")
+    time += count * if word.ends_with("h") { 1h } else if word.ends_with("m") { 1m } else { 1s }
+  }
+
+  time
+}
+
+fn is_shown_as(time: Duration, words: [Str]) -> Bool {
+  not words.is_empty() and read_time(words) <= time < read_time(words) + 1s
+}
+
+fn read_temperature(word: Str) -> Temperature {
+  digits = word.strip_suffix("C") else panic("it has its unit")
+  i128((Hundredths.read(digits) else panic("it's a number")).units) * 10_000_000
+}
+
+fn is_rounded_up_to(temperature: Temperature, word: Str) -> Bool {
+  0 <= read_temperature(word) - temperature < 10_000_000
+}
+
+type TimeInRun = Duration where 0s <= it <= 720h
+
+test "a time never reads as longer than it is, or a second shorter" (time: TimeInRun) {
+  expect is_shown_as(time, time_text(time).words().list())
+}
+
+test "a temperature never reads as cooler than it is, or a hundredth warmer" (billionths: Int) {
+  expect is_rounded_up_to(billionths, temperature_text(billionths))
+}
+
+fn check_rack_line(line: Str, room: Room, finding: Finding) {
+  rack = room.racks[finding.rack]
+  words = line.words().list()
+  expect words[0] == rack.name and words[1] == room.zones[rack.zone].name
+  expect read_temperature(words[2]) == model.temperature_of(rack.limit)
+  expect is_rounded_up_to(finding.outcome.peak, words[3])
+  expect is_rounded_up_to(finding.outcome.at_end, words[4])
+  match finding.outcome.verdict {
+    :overheats(_) if room.zones[rack.zone].start > rack.limit =>
+      expect line.ends_with("  OVERHEATS from the start")
+    :overheats(crossing) =>
+      expect words[5..7].join(" ") == "OVERHEATS after" and is_shown_as(crossing.time, words[7..])
+    :still_warming => expect line.ends_with("  undecided: still warming")
+    :not_shown_safe => expect line.ends_with("  undecided: may warm later")
+    :safe => expect words[5..].join(" ") == "safe"
+  }
+}
+
+// The summary has to agree with the racks' own lines, which is all that a reader has to go by.
+fn check_summary_line(line: Str, unit: Str, rack_lines: [Str]) {
+  top = rack_lines[0].words().list()
+  first = if top[5] != "OVERHEATS" {
+    "- -"
+  } else if top[6] == "after" {
+    "{top[0]} {top[7..].join(" ")}"
+  } else {
+    "{top[0]} 0s"
+  }
+
+  counts = ["OVERHEATS", "undecided", "safe"].map(
+    word => "{rack_lines.count(each_line => each_line.contains(word))}"
+  )
+  expect line.words().list().join(" ") == "{unit} {first} {counts.join(" ")}"
+}
+
+test "the tables read back as the study" (zones: [SomeZone; 3], units: [SomeUnit; 3]) {
+  set_time_limit(120s)
+
+  // The racks are reversed, so that a rack's position isn't its zone's.
+  var room = room_of(zones, units)
+  room.racks.reverse()
+  failures = study.fail_each_unit(room, 70)
+  report = render(room, failures, 70s)
+  sections = report.split_text("\n\n").map(section => section.lines())
+  expect sections[1].size == 1 + failures.size
+  for at, failure in failures {
+    unit = room.units[failure.unit].name
+    lines = sections[2 + at]
+    expect lines[0] == "If {unit} fails:" and lines.size == 2 + room.racks.size
+    for row, finding in failure.findings { check_rack_line(lines[2 + row], room, finding) }
+    check_summary_line(sections[1][1 + at], unit, lines[2..])
+  }
+
+  has_advice = report.contains("\nAn undecided rack may yet overheat.")
+  expect has_advice == report.contains("undecided: ")
+  expect sections.size == 2 + failures.size + if has_advice { 1 } else { 0 }
 }

@@ -1,7 +1,8 @@
 import ./room { Airflow, Celsius, CubicMetersPerSecond, Duty, KilojoulesPerDegree, Kilowatts }
-import ./room { Rack, Seconds, Unit, Zone }
+import ./room { Unit, Zone }
 import ./room_file
 import ./run { Crossing }
+import ./small_rooms { SomeUnit, SomeZone, room_of }
 
 test "each running unit fails alone, and racks come in the order they overheat" {
   room = room_file.parse("""
@@ -37,41 +38,6 @@ test "a rack that starts over its limit comes before one that starts at it" {
     rack over zone=closet heat=5kW limit=26C
     """)
   expect fail_each_unit(room, 1)[0].findings.map(finding => finding.rack) == [1, 0]
-}
-
-// Generated rooms have three zones, and numbers of the size that makes things happen in a minute.
-type Small = Int where 0 <= it <= 12
-type Place = Int where 0 <= it <= 2
-data SomeZone { start: Small, setpoint: Small, mass: Small, flow: Small, heat: Small, limit: Small }
-data SomeUnit { zone: Place, capacity: Small, delay: Small? }
-
-fn room_of(some_zones: [SomeZone], some_units: [SomeUnit]) -> Room {
-  var zones = List<Zone>(), airflows = List<Airflow>(), racks = List<Rack>()
-  for at, zone in some_zones {
-    zones.push(Zone {
-      name: "",
-      start: Celsius(18 + zone.start),
-      setpoint: Celsius(18 + zone.setpoint),
-      mass: KilojoulesPerDegree(40 + 10 * zone.mass),
-    })
-
-    airflows.push(Airflow { from: at, to: (at + 1) % 3, flow: CubicMetersPerSecond(zone.flow / 3) })
-    racks.push(Rack {
-      name: "",
-      zone: at,
-      heat: Kilowatts(zone.heat),
-      limit: Celsius(24 + zone.limit),
-    })
-  }
-
-  units = some_units.map(unit => Unit {
-    name: "",
-    zone: unit.zone,
-    capacity: Kilowatts(3 * unit.capacity),
-    duty: if unit.delay is some(delay) { Duty.standby(Seconds(4 * delay)) } else { Duty.running },
-  })
-
-  Room { zones, airflows, units, racks }
 }
 
 // The spec's words in plain floats, with a step of its own. Returns the zones' temperatures at each

@@ -1,0 +1,49 @@
+import ./room { Airflow, Celsius, CubicMetersPerSecond, Duty, KilojoulesPerDegree, Kilowatts }
+import ./room { Rack, Room, Seconds, Unit, Zone }
+
+// Generated rooms have three zones, and numbers of the size that makes things happen in a minute.
+pub type Small = Int where 0 <= it <= 12
+pub type Place = Int where 0 <= it <= 2
+
+pub data SomeZone {
+  start: Small,
+  setpoint: Small,
+  mass: Small,
+  flow: Small,
+  heat: Small,
+  limit: Small,
+}
+
+pub data SomeUnit { zone: Place, capacity: Small, delay: Small? }
+
+pub fn room_of(some_zones: [SomeZone], some_units: [SomeUnit]) -> Room {
+  var zones = List<Zone>(), airflows = List<Airflow>(), racks = List<Rack>()
+  for at, zone in some_zones {
+    zones.push(Zone {
+      name: "zone-{at}",
+      start: Celsius(18 + zone.start),
+      setpoint: Celsius(18 + zone.setpoint),
+      mass: KilojoulesPerDegree(40 + 10 * zone.mass),
+    })
+
+    airflows.push(Airflow { from: at, to: (at + 1) % 3, flow: CubicMetersPerSecond(zone.flow / 3) })
+    racks.push(Rack {
+      name: "rack-{at}",
+      zone: at,
+      heat: Kilowatts(zone.heat),
+      limit: Celsius(24 + zone.limit),
+    })
+  }
+
+  var units = List<Unit>()
+  for at, unit in some_units {
+    units.push(Unit {
+      name: "unit-{at}",
+      zone: unit.zone,
+      capacity: Kilowatts(3 * unit.capacity),
+      duty: if unit.delay is some(delay) { Duty.standby(Seconds(4 * delay)) } else { Duty.running },
+    })
+  }
+
+  Room { zones, airflows, units, racks }
+}
