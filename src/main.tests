@@ -97,6 +97,19 @@ test "a rack that starts too hot, and one that may warm later, are told apart" w
   })
 }
 
+const readme: [u8] = embed "../README.md"
+const hall: [u8] = embed "../examples/hall.room"
+
+test "the example prints what README.md shows" with scenarios {
+  with_tool(() => {
+    write_file("hall.room", hall)
+    lines = run_command("hall.room").stdout
+      .lines()
+      .map(line => if line == "" { "" } else { "    {line}" })
+    expect readme.contains("The first run prints:\n\n{lines.join("\n")}\n\n|")
+  })
+}
+
 test "a run's length is checked" with scenarios {
   length = each("0s", "1.5s", "721h")
   with_tool(() => {

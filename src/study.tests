@@ -2,7 +2,7 @@ import ./room { Airflow, Celsius, CubicMetersPerSecond, Duty, KilojoulesPerDegre
 import ./room { Unit, Zone }
 import ./room_file
 import ./run { Crossing }
-import ./small_rooms { SomeUnit, SomeZone, room_of }
+import ./small_rooms { Place, SomeUnit, SomeZone, room_of }
 
 test "each running unit fails alone, and racks come in the order they overheat" {
   room = room_file.parse("""
@@ -96,6 +96,28 @@ test "agrees with a plain simulation" (zones: [SomeZone; 3], units: [SomeUnit; 3
         :still_warming | :not_shown_safe => expect peak < limit + tolerance
       }
     }
+  }
+}
+
+// The proofs would let a rack be undecided for ever, so this asks that an ordinary room is settled.
+test "a room with cooling to spare is shown safe, wherever its units are" (
+  some_zones: [SomeZone; 3],
+  first: Place,
+  second: Place,
+) {
+  set_time_limit(120s)
+
+  // Either unit can remove 36 kW, and the racks give off at most 33. The air is strong enough to
+  // keep every zone under 45C. The slowest room takes 1,440 seconds to reach its setpoint, at 1 kW,
+  // and a few minutes more to level off.
+  zones = some_zones.map(zone => SomeZone { ..zone, mass: 0, flow: 12, heat: min(zone.heat, 11) })
+  var room =
+    room_of(zones, [first, second].map(zone => SomeUnit { zone, capacity: 12, delay: none }))
+  for edit rack in room.racks { rack.limit = 45 }
+  failures = fail_each_unit(room, 1800)
+  expect failures.size == 2
+  for failure in failures {
+    expect failure.findings.map(finding => finding.outcome.verdict) == [:safe, :safe, :safe]
   }
 }
 
