@@ -18,6 +18,12 @@
 5. A rack that's called safe wouldn't overheat in a longer run either.
 6. Every running unit is failed in turn, and each time every rack is listed, soonest to overheat
    first.
+7. What's simulated is the room in the file, for as long as was asked. No airflow or rack's heat is
+   dropped, or moved to another zone.
+8. A rack's time is never later than its crossing in the simulation, and its peak is the highest
+   temperature of the run.
+9. The headline is the soonest crossing of all, and it and the exit code agree with the racks'
+   results.
 
 ## Other rules that a user would notice
 - A rack that's exactly at its limit hasn't overheated. One that starts over it overheats at once.

@@ -62,20 +62,42 @@ every rack is held against its limit at every step. A room of 100 zones, 100 uni
 takes about 10 seconds on four cores.
 
 ## What's proved, and what's tested
-These are proved of the stepped simulation, for every room:
+The proofs begin with the room as it was read, and are about the stepped simulation that
+src/physics.stet defines. For every room:
+- Every running unit is failed once, in the order of the file, and no standby is. Each failure is
+  followed for as long as `--for` asks, and each rack is held against its own zone and limit.
+- What's simulated is the room, less the failed unit: every zone's temperatures and mass, every
+  airflow, every other unit, and every rack's heat, once and in its own zone. A step is short enough
+  to exchange no more than a hundredth of a zone's heat.
 - Heat that leaves one zone through shared air arrives in another, exactly. In each step the room
   keeps all of its racks' heat, apart from what the units that have started can remove.
 - A standby unit gives no cooling before its delay has passed, and the failed unit gives none.
 - A rack gets the verdict "overheats" exactly when it's over its limit at the start or after some
-  step of the run, and the first such step is the one that's found.
+  step of the run. Its time is the moment in the first such step when it reaches the limit, taking
+  the rise during the step as steady, and rounded down to a microsecond.
+- A rack's peak is its zone's highest temperature of the run, and is over its limit exactly when it
+  overheats. Its temperature at the end is that of the last step.
 - A rack whose zone gained a milliwatt or more in the last step doesn't get the verdict "safe".
 - A rack that gets the verdict "safe" is never over its limit, in a run of any length. The search
   behind this verdict is checked on every call, and the proof is that the check is enough. That the
   search succeeds in ordinary rooms is only tested.
-- Sorting a failure's racks loses none, and puts those that overheat first, soonest at the top.
+- Each failure's results have every rack once: those that overheat, soonest first, then the
+  undecided, then the safe.
+- The headline names a rack and a unit with the soonest crossing of all, and says that every rack is
+  safe exactly when that's so.
+- The exit code is 0, 1 or 3 only once the whole report has been printed, and then it follows the
+  verdicts as described above. (`--help` exits with 0 too.)
 
-These are only tested: reading the file; converting temperatures, masses, airflows and rack heat to
-the simulation's units; choosing the step, and how closely the steps follow continuous time (within
-1% of an exact solution's time, and 0.06 degrees of a separate simulation); the moment of a crossing
-inside its step; peak temperatures; failing every running unit; and the report's text and exit code.
-Arithmetic is checked for overflow at run time, and is tested at the ends of each number's range.
+These are only tested:
+- Reading the file and the command line, and the errors for them. Generated rooms are written out
+  and read back. The rule for too little mass is proved of each failure, but that the command
+  refuses a well-formed room for nothing else is only tested.
+- How closely the steps follow continuous time: within 1% of an exact solution's time, and 0.06
+  degrees of a separate simulation.
+- The report's tables, and the rounding and wording of every time and temperature, the headline's
+  too. Generated reports are read back and compared with the results.
+- The exit codes for a report that can't be written.
+
+The proofs cover runs that finish. Arithmetic is checked for overflow at run time, and is tested at
+the ends of each number's range. The proofs also take it from Stet's library that running the
+failures on several cores gives the same results as running them in turn.
