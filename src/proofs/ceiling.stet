@@ -73,7 +73,6 @@ proof fn holds_for_one_step(
   mass = model.zones[at].mass
 
   air_gain_is_bounded(model.links, now, ceilings, holds, at)
-  prove heats[at] <= now[at] * mass
 
   // The extra heat that a cooler zone draws in fits in the room that's left under its ceiling.
   prove conductance_at(model.links, at) * (ceilings[at] - now[at])

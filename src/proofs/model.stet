@@ -13,8 +13,6 @@ proof fn each_rack_is_in_one_zone(room: Room, zones: [Zone], steps_per_second: I
   if zones.size > 0 {
     last = zones.size - 1
     each_rack_is_in_one_zone(room, zones[..last], steps_per_second)
-    prove watts_before(room.racks, zones.size)
-      == watts_before(room.racks, last) + watts_in(room.racks, last)
   }
 }
 
