@@ -95,3 +95,33 @@ test "zones that share their cooling need some to spare before they can be shown
   expect verdicts(room, 1h) == [:not_shown_safe]
   expect verdicts(room.replace("capacity=10kW", "capacity=10.001kW"), 1h) == [:safe]
 }
+
+// The probe follows the hall, which is gaining nearly 3 degrees an hour. That's under a milliwatt.
+test "a very light zone isn't safe while it's warming" {
+  room = """
+    zone hall start=22C mass=12000kJ/K
+    zone east start=22C mass=3000kJ/K
+    zone probe start=22C mass=0.001kJ/K
+    air hall east flow=1m3/s
+    air hall probe flow=0.001m3/s
+    unit crac zone=hall capacity=20kW
+    unit other zone=east capacity=20kW
+    rack a1 zone=hall heat=10kW limit=35C
+    rack a2 zone=probe heat=0kW limit=35C
+    """
+  expect verdicts(room, 10m) == [:still_warming, :still_warming]
+}
+
+// West levels off at 24.78C within two hours. Here a billionth of a degree carries 1.8 milliwatts.
+test "a very large hall is safe once it has leveled off" {
+  room = """
+    zone west start=22C mass=300000kJ/K
+    zone east start=22C mass=300000kJ/K
+    air west east flow=1500m3/s
+    unit crac zone=west capacity=12000kW
+    unit other zone=east capacity=12000kW
+    rack a1 zone=west heat=5000kW limit=27C
+    rack b1 zone=east heat=4700kW limit=27C
+    """
+  expect verdicts(room, 4h + each(0..3) * 1s) == [:safe, :safe]
+}
