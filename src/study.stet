@@ -1,6 +1,7 @@
 // Fails each running unit in turn, and puts the racks in the order they overheat.
 import cores
 import ./model { Inlet, Model, temperature_of }
+import ./physics
 import ./room { Rack, Room }
 import ./verdict { Outcome, Verdict }
 
@@ -30,6 +31,15 @@ spec fn is_worst_first(findings: [Finding]) -> Bool {
   }
 }
 
+// Whether, at the pace of its last step, the inlet would gain under a ten-thousandth of a degree in
+// an hour. That's 100,000 billionths.
+spec fn is_too_slow_to_notice(model: Model, inlet: Inlet, steps: Int) -> Bool {
+  zone = model.zones.get(inlet.zone) else return false
+  gain =
+    physics.heat_after(model, inlet.zone, steps) - physics.heat_after(model, inlet.zone, steps - 1)
+  gain * model.steps_per_second * 3600 < 100_000 * zone.mass
+}
+
 // Whether `outcome` is what happens to `rack`, in its own zone and against its own limit, in a run
 // of `seconds`.
 spec fn is_outcome_of(outcome: Outcome, rack: Rack, model: Model, seconds: Int) -> Bool {
@@ -38,6 +48,7 @@ spec fn is_outcome_of(outcome: Outcome, rack: Rack, model: Model, seconds: Int) 
   verdict.is_true_of(outcome.verdict, model, inlet, steps)
     and verdict.has_temperatures_of(outcome, model, inlet, steps)
     and (outcome.verdict is not :safe or verdict.is_never_over_limit(model, inlet))
+    and (outcome.verdict is not :safe or is_too_slow_to_notice(model, inlet, steps))
 }
 
 // Whether `findings` has each of the racks once, with its true outcome.

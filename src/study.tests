@@ -121,6 +121,26 @@ test "a room with cooling to spare is shown safe, wherever its units are" (
   }
 }
 
+type Scale = Int where 2 <= it <= 10_000
+type Minutes = Int where 1 <= it <= 5
+
+// Scaling every mass, airflow, heat and capacity alike leaves all of the temperatures as they were.
+test "a room's results don't depend on its size" (
+  zones: [SomeZone; 3],
+  units: [SomeUnit; 3],
+  scale: Scale,
+  minutes: Minutes,
+) {
+  set_time_limit(120s)
+  room = room_of(zones, units)
+  var larger = copy room
+  for edit zone in larger.zones { zone.mass *= scale }
+  for edit airflow in larger.airflows { airflow.flow *= scale }
+  for edit unit in larger.units { unit.capacity *= scale }
+  for edit rack in larger.racks { rack.heat *= scale }
+  expect fail_each_unit(larger, minutes * 60) == fail_each_unit(room, minutes * 60)
+}
+
 // These come from the whole of each number's range.
 data AnyZone {
   start: Celsius,
