@@ -5,8 +5,9 @@
   would chill its zone without end, and hide its neighbors' trouble. So units cool a zone no further
   than its setpoint, which is its starting temperature unless the file gives another.
 - **When has a zone stopped warming?** In exact arithmetic, a zone that levels off never quite
-  stops. Here it's still warming if it gained a milliwatt or more in the last step. A rack that
-  passes that test must still be shown to stay within its limit for good before it's called safe.
+  stops. Here it's still warming if it gained more in the last step than rounding can explain,
+  which is what its shared air carries for two billionths of a degree. A rack that passes that test
+  must still be shown to stay within its limit for good before it's called safe.
 - **Which standby units start?** All of them, whichever unit fails. Their delays count from the
   failure, and they never fail themselves.
 

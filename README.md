@@ -77,7 +77,8 @@ src/physics.stet defines. For every room:
   the rise during the step as steady, and rounded down to a microsecond.
 - A rack's peak is its zone's highest temperature of the run, and is over its limit exactly when it
   overheats. Its temperature at the end is that of the last step.
-- A rack whose zone gained a milliwatt or more in the last step doesn't get the verdict "safe".
+- A rack that gets the verdict "safe" wasn't warming in the last step by more than rounding can
+  explain, which is always under a ten-thousandth of a degree an hour.
 - A rack that gets the verdict "safe" is never over its limit, in a run of any length. The search
   behind this verdict is checked on every call, and the proof is that the check is enough. That the
   search succeeds in ordinary rooms is only tested.

@@ -3,6 +3,7 @@
 // They're whole numbers, so that heat can be moved without losing any. Temperatures are in
 // billionths of a degree, and power is in picowatts. Heat is in picowatts times steps, so one step
 // adds a zone's net power to its heat, with nothing to multiply or round.
+import ./physics
 import ./room { Airflow, Celsius, Kilowatts, Rack, Room, Unit }
 
 part proofs/model
@@ -129,6 +130,10 @@ pub fn Model.after_failure(room: Room, failed: Size) -> Model {
     every at, zone in result.zones { liters_shared(room.airflows, at) * 1200 * 100 <= zone.mass }
   }
 
+  claim if succeeds {
+    every at, zone in result.zones { physics.conductance(result.links, at) * 100 <= zone.mass }
+  }
+
   claim fails == has_too_little_mass(room)
 
   links = room.airflows.filter(airflow => airflow.flow > 0).map(airflow => Link {
@@ -149,6 +154,12 @@ pub fn Model.after_failure(room: Room, failed: Size) -> Model {
   }
 
   proof each_rack_is_in_one_zone(room, zones, steps_per_second)
+  prove every at in 0..zones.size {
+    physics.conductance(links, at) == liters_shared(room.airflows, at) * 1200
+  } by {
+    links_carry_the_shared_air(links, room.airflows, at)
+  }
+
   var survivors = copy room.units
   _ = survivors.remove(failed)
   coolers = survivors.map(unit => cooler_of(unit, steps_per_second))

@@ -29,6 +29,11 @@ pub spec fn air_gain(links: [Link], temperatures: [Int], zone: Int) -> Int {
   links.sum(link => inflow(link, temperatures, zone))
 }
 
+// The power that a zone loses for each 1 that it's warmer than all of its neighbors.
+pub spec fn conductance(links: [Link], zone: Int) -> Int {
+  links.sum(link => if link.from == zone or link.to == zone { link.conductance } else { 0 })
+}
+
 // Only the units that have started count.
 pub spec fn capacity(coolers: [Cooler], step: Int, zone: Int) -> Int {
   claim result >= 0

@@ -1,7 +1,7 @@
 // Decides what may be said of each rack after one failure.
 import ./ceiling
 import ./heat
-import ./model { Inlet, Model, Temperature, kilowatt }
+import ./model { Inlet, Model, Power, Temperature, total_conductance }
 import ./physics
 import ./run { Crossing }
 
@@ -13,9 +13,9 @@ pub type Verdict =
 
 pub data Outcome { verdict: Verdict, peak: Temperature, at_end: Temperature }
 
-// A zone that has leveled off goes on trading a few microwatts with its neighbors, because
-// temperatures are rounded. So warming begins at a milliwatt.
-const least_warming = kilowatt / 1_000_000
+// Temperatures are rounded, so a zone that has leveled off goes on flickering by a billionth of a
+// degree, as do its neighbors. This is the most that it can gain by that. Any more is warming.
+fn flicker(model: Model, zone: Int) -> Power { 2 * total_conductance(model.links, zone) }
 
 // The search for ceilings takes a small share of the run's time, and goes further in a longer run.
 fn search_rounds(steps: Int) -> Int { max(steps / 10, 10_000) }
@@ -24,7 +24,7 @@ fn search_rounds(steps: Int) -> Int { max(steps / 10, 10_000) }
 pub spec fn is_true_of(verdict: Verdict, model: Model, inlet: Inlet, steps: Int) -> Bool {
   gain = (physics.heats_after(model, steps).get(inlet.zone) else 0)
     - (physics.heats_after(model, steps - 1).get(inlet.zone) else 0)
-  is_warming = gain >= 1_000_000_000  // A milliwatt, in picowatts.
+  is_warming = gain > 2 * physics.conductance(model.links, inlet.zone)
   never_crossed = run.is_first_crossing(model, inlet, steps, none)
   match verdict {
     :overheats(crossing) => run.is_first_crossing(model, inlet, steps, crossing)
@@ -72,7 +72,7 @@ pub fn judge(model: Model, inlets: [Inlet], steps: Int) -> List<Outcome> {
     zone = inlet.zone
     verdict = if finished.crossings[at] is some(crossing) {
       Verdict.overheats(crossing)
-    } else if finished.at_end[zone] - finished.before_last_step[zone] >= least_warming {
+    } else if finished.at_end[zone] - finished.before_last_step[zone] > flicker(model, zone) {
       Verdict.still_warming
     } else if ceilings[zone] is some(highest) and highest <= inlet.limit {
       Verdict.safe

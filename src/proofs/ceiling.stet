@@ -1,16 +1,12 @@
 // Why ceilings that pass the check hold for good.
 part of ceiling
 
-spec fn conductance_at(links: [Link], zone: Int) -> Int {
-  links.sum(link => if link.from == zone or link.to == zone { link.conductance } else { 0 })
-}
-
 spec fn is_balanced(model: Model, step: Int, ceilings: [Int], at: Int) -> Bool {
   zone = model.zones.get(at) else return false
   ceiling = ceilings.get(at) else return false
   cooling = if ceiling >= zone.setpoint { physics.capacity(model.coolers, step, at) } else { 0 }
   zone.load + physics.air_gain(model.links, ceilings, at) <= cooling
-    and conductance_at(model.links, at) <= zone.mass
+    and physics.conductance(model.links, at) <= zone.mass
 }
 
 // The zones in `holds` share air only with each other, and none gains heat at the ceilings.
@@ -45,7 +41,8 @@ proof fn air_gain_is_bounded(links: [Link], now: [Int], ceilings: [Int], holds: 
   }
 
   claim physics.air_gain(links, now, at)
-    <= physics.air_gain(links, ceilings, at) + conductance_at(links, at) * (ceilings[at] - now[at])
+    <= physics.air_gain(links, ceilings, at)
+      + physics.conductance(links, at) * (ceilings[at] - now[at])
 
   if links.last() is some(link) {
     air_gain_is_bounded(links[..links.size - 1], now, ceilings, holds, at)
@@ -75,7 +72,7 @@ proof fn holds_for_one_step(
   air_gain_is_bounded(model.links, now, ceilings, holds, at)
 
   // The extra heat that a cooler zone draws in fits in the room that's left under its ceiling.
-  prove conductance_at(model.links, at) * (ceilings[at] - now[at])
+  prove physics.conductance(model.links, at) * (ceilings[at] - now[at])
     <= mass * (ceilings[at] - now[at])
 }
 

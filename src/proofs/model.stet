@@ -19,8 +19,7 @@ proof fn each_rack_is_in_one_zone(room: Room, zones: [Zone], steps_per_second: I
 proof fn links_carry_the_shared_air(links: [Link], airflows: [Airflow], zone: Int) {
   decreases airflows.size
   require are_links_of(links, airflows)
-  claim links.sum(link => if link.from == zone or link.to == zone { link.conductance } else { 0 })
-    == liters_shared(airflows, zone) * 1200
+  claim physics.conductance(links, zone) == liters_shared(airflows, zone) * 1200
 
   if airflows.last() is some(last) {
     earlier = airflows[..airflows.size - 1]
