@@ -112,6 +112,12 @@ test "refuses a line of the wrong shape" {
   expect refusal("zone \u{1b}[2J start=1C mass=1kJ/K") == "the line has a control character"
 }
 
+// Many editors show a lone CR as a line's end, so the rack doesn't look like part of the comment.
+test "refuses a rack that a comment would hide" {
+  expect refusal("# New in May\rrack b zone=west heat=9kW limit=27C")
+    == "the line has a line break that isn't LF or CR LF"
+}
+
 test "refuses a name that's unknown or used twice" {
   expect refusal("rack b zone=north heat=1kW limit=27C") == "there's no zone named north"
   expect refusal("zone west start=1C mass=1kJ/K") == "there's already a zone named west"
