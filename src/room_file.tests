@@ -86,6 +86,30 @@ test "reads a file with a byte-order mark, CR LF and tabs" {
   expect parse("\u{feff}" + sample.replace("\n", "\r\n").replace(" ", "\t")) == parse(sample)
 }
 
+// These are all that Unicode counts as ending a line.
+const line_breaks: List<Text> = [
+  "\n",
+  "\r\n",
+  "\r",
+  "\u{b}",
+  "\u{c}",
+  "\u{85}",
+  "\u{2028}",
+  "\u{2029}",
+]
+
+test "however a line ends, the file is read whole or refused at that line" {
+  lines = sample.lines()
+  count = each(1..lines.size)
+  ending = each("", " # A note.") + line_breaks[each(0..line_breaks.size)]
+  room = parse(lines[..count].join("\n") + ending + lines[count..].join("\n")) catch mistake {
+    expect mistake.line == count and not ending.ends_with("\n")
+    return
+  }
+
+  expect room == parse(sample)
+}
+
 // Returns the complaint about one more line after the sample.
 fn refusal(line: Str) -> Text {
   _ = parse("{sample}\n{line}") catch mistake {
