@@ -37,6 +37,8 @@
 - A run lasts a whole number of seconds, from 1s to 720h.
 - A file is refused if it has no rack or no running unit, if two zones, two units or two racks have
   the same name, or if a pair of zones has two `air` lines.
+- Lines end with LF or CR LF. Any other line break, such as a lone CR, is refused inside a line or a
+  comment, since it could hide what follows it.
 - A zone needs 0.12 kJ/K of mass for each m3/s that it shares. A lighter one would have all its air
   replaced in under a tenth of a second, so it's refused as a mistake.
 - Numbers have wide ranges that keep the arithmetic exact: -100C to 1000C, and up to 1000000kW,

@@ -8,8 +8,17 @@ pub data Mistake { line: Int?, message: Text }
 
 pub type Entry { line: Int, pub readonly kind: Text, names: List<Text>, fields: Map<Text, Text> }
 
+// An editor may show any of these as the end of a line, and so a comment mustn't run on past one.
+fn is_line_break(char: Char) -> Bool {
+  char is '\r' | '\u{b}' | '\u{c}' | '\u{85}' | '\u{2028}' | '\u{2029}'
+}
+
 // Returns none for a line that's blank, or has only a comment.
 pub fn Entry.read(line: Int, text: Str) -> Entry? {
+  if text.trim().chars.any(is_line_break) {
+    fail Mistake { line, message: "the line has a line break that isn't LF or CR LF" }
+  }
+
   (content, _) = text.cut('#')
   words = content.words().list()
   var entry = Entry { line, kind: try words.first(), names: [], fields: Map() }
