@@ -8,6 +8,12 @@
   stops. Here it's still warming if it gained more in the last step than rounding can explain,
   which is what its shared air carries for two billionths of a degree. A rack that passes that test
   must still be shown to stay within its limit for good before it's called safe.
+- **May a rack be safe if it will warm later?** Here it may, as long as it isn't warming when the run
+  ends and can never pass its limit. Its peak is that of the run, so a longer run may show more.
+- **How close is too close to call?** Verdicts have no margin for the error of stepping, which can
+  be a hundredth of a degree or more. A rack that only grazes its limit may be judged either way.
+- **What if a rack would overheat with nothing failed?** The room isn't checked for that, so the rack
+  is listed under every failure, and the headline names a unit that may not be to blame.
 - **Which standby units start?** All of them, whichever unit fails. Their delays count from the
   failure, and they never fail themselves.
 

@@ -35,7 +35,7 @@ The first run prints:
 | `OVERHEATS` | Its zone went over the rack's limit, however briefly. |
 | `undecided: still warming` | It's within its limit so far, but its zone was warming when the run ended. |
 | `undecided: may warm later` | It isn't warming now, but it couldn't be shown to stay within its limit, as when a neighbor's heat is on its way. |
-| `safe` | It has stopped warming, and would stay within its limit however long the run. |
+| `safe` | It wasn't warming when the run ended, and would stay within its limit however long the run. It may still warm later, past the peak that's shown. |
 
 The exit code is 0 if every rack is safe, 1 if any overheats, 3 if none does but some are undecided,
 2 for a mistake in the file or the command line, and 4 if the report couldn't be written. If the
@@ -59,7 +59,8 @@ Each zone has one temperature, which is also its racks' inlet temperature. Racks
 heat throughout, and none leaves through walls. A cubic meter of air carries 1.2 kJ for each degree.
 Time moves in steps of a tenth of a second, or shorter ones if a zone is light for its airflow, and
 every rack is held against its limit at every step. A room of 100 zones, 100 units and 2,000 racks
-takes about 10 seconds on four cores.
+takes about 10 seconds on four cores. The lightest zone sets the step for all of them, so one zone
+of bare air can make that two minutes.
 
 ## What's proved, and what's tested
 The proofs begin with the room as it was read, and are about the stepped simulation that
