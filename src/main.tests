@@ -97,6 +97,78 @@ test "a rack that starts too hot, and one that may warm later, are told apart" w
   })
 }
 
+test "a room that is only cool enough once its standby starts isn't safe" with scenarios {
+  room = """
+    zone hall start=22C mass=2000kJ/K
+    unit crac-1 zone=hall capacity=40kW
+    standby crac-2 zone=hall capacity=60kW delay=30s
+    rack gpu-1 zone=hall heat=50kW limit=27C
+    """
+  expected = """
+    Worst case: gpu-1 overheats after 16m 40s, with nothing failed.
+    Each failure was followed for 30m 00s.
+    The room overheats even with nothing failed.
+
+    Failed unit  First to overheat    After  Overheat  Undecided  Safe
+    no failure   gpu-1              16m 40s         1          0     0
+    crac-1       -                        -         0          0     1
+
+    If nothing fails:
+    Rack   Zone   Limit    Peak  At end  Result
+    gpu-1  hall  27.00C  31.00C  31.00C  OVERHEATS after 16m 40s
+
+    If crac-1 fails:
+    Rack   Zone   Limit    Peak  At end  Result
+    gpu-1  hall  27.00C  22.75C  22.00C  safe
+
+    """
+  with_tool(() => {
+    expect run_command("- --for 30m", input: room)
+      == CommandResult { exit_code: 1, stdout: expected }
+  })
+}
+
+test "no unit is blamed for a rack that no unit cools" with scenarios {
+  room = """
+    zone west start=22C mass=2000kJ/K
+    zone closet start=22C mass=100kJ/K
+    unit crac-1 zone=west capacity=40kW
+    unit crac-2 zone=west capacity=40kW
+    rack web-1 zone=west heat=30kW limit=27C
+    rack net-1 zone=closet heat=2kW limit=30C
+    """
+  expected = """
+    Worst case: net-1 overheats after 6m 40s, with nothing failed.
+    Each failure was followed for 10m 00s.
+    The room overheats even with nothing failed.
+
+    Failed unit  First to overheat   After  Overheat  Undecided  Safe
+    no failure   net-1              6m 40s         1          0     1
+    crac-1       net-1              6m 40s         1          0     1
+    crac-2       net-1              6m 40s         1          0     1
+
+    If nothing fails:
+    Rack   Zone     Limit    Peak  At end  Result
+    net-1  closet  30.00C  34.00C  34.00C  OVERHEATS after 6m 40s
+    web-1  west    27.00C  22.00C  22.00C  safe
+
+    If crac-1 fails:
+    Rack   Zone     Limit    Peak  At end  Result
+    net-1  closet  30.00C  34.00C  34.00C  OVERHEATS after 6m 40s
+    web-1  west    27.00C  22.00C  22.00C  safe
+
+    If crac-2 fails:
+    Rack   Zone     Limit    Peak  At end  Result
+    net-1  closet  30.00C  34.00C  34.00C  OVERHEATS after 6m 40s
+    web-1  west    27.00C  22.00C  22.00C  safe
+
+    """
+  with_tool(() => {
+    expect run_command("- --for 10m", input: room)
+      == CommandResult { exit_code: 1, stdout: expected }
+  })
+}
+
 const readme: [u8] = embed "../README.md"
 const hall: [u8] = embed "../examples/hall.room"
 
