@@ -1,5 +1,5 @@
-import ./room { Hundredths, Rack }
-import ./small_rooms { SomeUnit, SomeZone, room_of }
+import ./room { Hundredths, Rack, Seconds, Unit }
+import ./small_rooms { Small, SomeUnit, SomeZone, room_of }
 import ./study { Finding }
 
 test "temperatures are rounded up to a hundredth" {
@@ -106,4 +106,54 @@ test "the tables read back as the study" (zones: [SomeZone; 3], units: [SomeUnit
   has_advice = report.contains("\nAn undecided rack may yet overheat.")
   expect has_advice == report.contains("undecided: ")
   expect sections.size == 2 + failures.size + if has_advice { 1 } else { 0 }
+}
+
+// What happens to the racks with nothing failed, found another way: take out the standbys, and fail
+// an extra unit that never cooled anything.
+fn ordinary_day(room: Room, seconds: Int) -> List<Finding> {
+  var units: List<Unit> = [Unit { name: "idle", zone: 0, capacity: 0, duty: :running }]
+  units.append(room.units.filter(unit => unit.duty is :running))
+  study.fail_each_unit(Room { ..room, units }, seconds)[0].findings
+}
+
+test "a room is called safe just when it is, with nothing failed and after each failure" (
+  zones: [SomeZone; 3],
+  units: [SomeUnit; 3],
+  delay: Small,
+) {
+  set_time_limit(120s)
+
+  // A large standby in each zone rides through most failures, whatever the running units can do.
+  var room = room_of(zones, units)
+  room.units[0].duty = :running  // A file has to have one.
+  for at in 0..3 {
+    room.units.push(Unit { name: "spare", zone: at, capacity: 99, duty: :standby(Seconds(delay)) })
+  }
+
+  failures = study.fail_each_unit(room, 70)
+  findings = ordinary_day(room, 70) + failures.flat_map(failure => failure.findings)
+  is_safe = findings.all(finding => finding.outcome.verdict is :safe)
+  expect render(room, failures, 70s).starts_with("Every rack is safe") == is_safe
+  expect (conclusion(failures) is :all_safe) == is_safe
+}
+
+fn crossing_times(findings: [Finding]) -> List<Duration> {
+  findings.filter_map(finding => {
+    :overheats(crossing) = finding.outcome.verdict else return none
+    crossing.time
+  })
+}
+
+test "a unit is blamed just when its failure brings a crossing sooner than any without it" (
+  zones: [SomeZone; 3],
+  units: [SomeUnit; 3],
+) {
+  set_time_limit(120s)
+  room = room_of(zones, units)
+  failures = study.fail_each_unit(room, 70)
+  anyway = crossing_times(ordinary_day(room, 70))
+  is_to_blame = failures.any(
+    failure => crossing_times(failure.findings).any(time => anyway.all(other => time < other))
+  )
+  expect render(room, failures, 70s).lines()[0].contains(" after unit-") == is_to_blame
 }
