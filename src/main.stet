@@ -32,20 +32,20 @@ fn report_error(code: u8, message: Str) -> u8 {
 
 fn main() -> u8 {
   // What's studied is the room that was read, for as long as was asked.
-  claim before study.fail_each_unit(studied, seconds) {
+  claim before study.run_trials(studied, seconds) {
     (any room_file.parse(_) returned parsed { parsed == studied })
       and any cli.read<Options>(_, _, _, _, _) returned asked { asked.duration == seconds * 1s }
   }
 
   // The report is of that study.
   claim before report.render(shown, found, duration) {
-    any study.fail_each_unit(studied, seconds) returned made {
+    any study.run_trials(studied, seconds) returned made {
       studied == shown and made == found and seconds * 1s == duration
     }
   }
 
   // Once there's a study, the exit code is its conclusion, unless the report was lost.
-  claim every study.fail_each_unit(_, _) returned found {
+  claim every study.run_trials(_, _) returned found {
     result == 4
       or result == match report.conclusion(found) {
         :all_safe => 0
@@ -71,14 +71,14 @@ fn main() -> u8 {
     return report_error(exit_bad_input, "{place}: {mistake.message}")
   }
 
-  failures = study.fail_each_unit(room, options.duration.seconds()) catch too_little {
+  trials = study.run_trials(room, options.duration.seconds()) catch too_little {
     problem = "zone {too_little.zone} has too little mass for its airflow"
     return report_error(exit_bad_input, "{name}: {problem}: it needs 0.12kJ/K for each m3/s")
   }
 
-  io.with_stdout(add => add(report.render(room, failures, options.duration))) catch e {
+  io.with_stdout(add => add(report.render(room, trials, options.duration))) catch e {
     return report_error(exit_output_lost, "the report is incomplete: {e}")
   }
 
-  exit_code(report.conclusion(failures))
+  exit_code(report.conclusion(trials))
 }

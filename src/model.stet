@@ -102,7 +102,7 @@ pub spec fn has_too_little_mass(room: Room) -> Bool {
 }
 
 // Builds the model of `room` after the unit at position `failed` has stopped.
-pub fn Model.after_failure(room: Room, failed: Size) -> Model {
+pub fn Model.for_trial(room: Room, failed: Size) -> Model {
   require failed < room.units.size
 
   // Every unit but the failed one is there, once, and none starts before its delay has passed.

@@ -18,7 +18,7 @@ test "converts a room, and leaves out the failed unit" {
     standby spare zone=west capacity=7kW delay=90s
     """)
 
-  expect Model.after_failure(room, 0) == Model {
+  expect Model.for_trial(room, 0) == Model {
     steps_per_second: 10,
     zones: [
       Zone {
@@ -39,12 +39,12 @@ test "converts a room, and leaves out the failed unit" {
 
 test "a delay that ends inside a step waits for the next one" {
   room = room_with("standby spare zone=west capacity=7kW delay=1.001s")
-  expect Model.after_failure(room, 0).coolers[0].first_step == 11
+  expect Model.for_trial(room, 0).coolers[0].first_step == 11
 }
 
 fn model_with_duct(mass: Str) -> Model {
   room = room_with("zone duct start=22C mass={mass}kJ/K\nair west duct flow=10m3/s")
-  Model.after_failure(room, 0)
+  Model.for_trial(room, 0)
 }
 
 test "a light zone in a strong airflow gets shorter steps, up to a point" {

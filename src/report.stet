@@ -2,44 +2,39 @@
 import unicode
 import ./model { Temperature, degree }
 import ./room { Room }
-import ./study { Failure }
+import ./study { Trial }
 import ./verdict { Verdict }
 
 pub type Conclusion = some_overheat | undecided | all_safe
 
-pub fn conclusion(failures: [Failure]) -> Conclusion {
-  claim (result is :all_safe) == every failure in failures {
-    every finding in failure.findings { finding.outcome.verdict is :safe }
+pub fn conclusion(trials: [Trial]) -> Conclusion {
+  claim (result is :all_safe) == every trial in trials {
+    every finding in trial.findings { finding.outcome.verdict is :safe }
   }
 
-  claim (result is :some_overheat) == any failure in failures {
-    any finding in failure.findings { finding.outcome.verdict is :overheats(_) }
+  claim (result is :some_overheat) == any trial in trials {
+    any finding in trial.findings { finding.outcome.verdict is :overheats(_) }
   }
 
-  if failures.any(
-    failure => failure.findings.any(finding => finding.outcome.verdict is :overheats(_))
-  ) {
+  if trials.any(trial => trial.findings.any(finding => finding.outcome.verdict is :overheats(_))) {
     :some_overheat
-  } else if failures.all(
-    failure => failure.findings.all(finding => finding.outcome.verdict is :safe)
-  ) {
+  } else if trials.all(trial => trial.findings.all(finding => finding.outcome.verdict is :safe)) {
     :all_safe
   } else {
     :undecided
   }
 }
 
-pub fn render(room: Room, failures: [Failure], duration: Duration) -> Text {
-  claim result.starts_with(headline(room, failures))
+pub fn render(room: Room, trials: [Trial], duration: Duration) -> Text {
+  claim result.starts_with(headline(room, trials))
 
-  var report =
-    "{headline(room, failures)}\nEach failure was followed for {time_text(duration)}.\n\n"
-  report += summary(room, failures)
-  for failure in failures {
-    report += "\nIf {room.units[failure.unit].name} fails:\n{rack_table(room, failure)}"
+  var report = "{headline(room, trials)}\nEach failure was followed for {time_text(duration)}.\n\n"
+  report += summary(room, trials)
+  for trial in trials {
+    report += "\nIf {room.units[trial.unit].name} fails:\n{rack_table(room, trial)}"
   }
 
-  if failures.any(failure => count_undecided(failure) > 0) {
+  if trials.any(trial => count_undecided(trial) > 0) {
     report += "\nAn undecided rack may yet overheat. A longer run (--for) may settle it,\n"
     report += "unless the units that are left have no capacity to spare.\n"
   }
@@ -50,8 +45,8 @@ pub fn render(room: Room, failures: [Failure], duration: Duration) -> Text {
 data Overheating { unit: Size, rack: Size, time: Duration }
 
 // Whether `found` is one of the failure's crossings, with its own unit, rack and time.
-spec fn happens_in(found: Overheating, failure: Failure) -> Bool {
-  found.unit == failure.unit and any finding in failure.findings {
+spec fn happens_in(found: Overheating, trial: Trial) -> Bool {
+  found.unit == trial.unit and any finding in trial.findings {
     finding.rack == found.rack
       and finding.outcome.verdict is :overheats(crossing)
       and crossing.time == found.time
@@ -59,82 +54,81 @@ spec fn happens_in(found: Overheating, failure: Failure) -> Bool {
 }
 
 // Whether no rack overheats sooner than `found`, or at all if that's none.
-spec fn has_nothing_sooner(failure: Failure, found: Overheating?) -> Bool {
-  every finding in failure.findings {
+spec fn has_nothing_sooner(trial: Trial, found: Overheating?) -> Bool {
+  every finding in trial.findings {
     if finding.outcome.verdict is :overheats(crossing) {
       found is some(first) and first.time <= crossing.time
     }
   }
 }
 
-fn first_overheating(failure: Failure) -> Overheating? {
-  claim if result is some(first) { happens_in(first, failure) }
-  claim has_nothing_sooner(failure, result)
+fn first_overheating(trial: Trial) -> Overheating? {
+  claim if result is some(first) { happens_in(first, trial) }
+  claim has_nothing_sooner(trial, result)
 
-  first = try failure.findings.first()
+  first = try trial.findings.first()
   :overheats(crossing) = first.outcome.verdict else return none
-  Overheating { unit: failure.unit, rack: first.rack, time: crossing.time }
+  Overheating { unit: trial.unit, rack: first.rack, time: crossing.time }
 }
 
-fn worst_case(failures: [Failure]) -> Overheating? {
+fn worst_case(trials: [Trial]) -> Overheating? {
   claim if result is some(worst) {
-    any failure in failures { happens_in(worst, failure) }
+    any trial in trials { happens_in(worst, trial) }
   }
 
-  claim every failure in failures { has_nothing_sooner(failure, result) }
+  claim every trial in trials { has_nothing_sooner(trial, result) }
 
-  failures.filter_map(first_overheating).min_by(first => first.time)
+  trials.filter_map(first_overheating).min_by(first => first.time)
 }
 
-fn headline(room: Room, failures: [Failure]) -> Text {
-  claim if worst_case(failures) is some(worst) {
+fn headline(room: Room, trials: [Trial]) -> Text {
+  claim if worst_case(trials) is some(worst) {
     result
       == "Worst case: {room.racks[worst.rack].name} overheats {time_text(worst.time)} "
         + "after {room.units[worst.unit].name} fails."
   }
 
   // It never reassures anyone wrongly, and never raises a false alarm.
-  claim result.starts_with("Worst case: ") == (conclusion(failures) is :some_overheat)
-  claim (result == "Every rack is safe, whichever unit fails.")
-    == (conclusion(failures) is :all_safe)
+  claim result.starts_with("Worst case: ") == (conclusion(trials) is :some_overheat)
+  claim (result == "Every rack is safe, whichever unit fails.") == (conclusion(trials) is :all_safe)
 
-  if worst_case(failures) is some(worst) {
+  if worst_case(trials) is some(worst) {
     rack = room.racks[worst.rack].name
     unit = room.units[worst.unit].name
     "Worst case: {rack} overheats {time_text(worst.time)} after {unit} fails."
-  } else if conclusion(failures) is :all_safe {
+  } else if conclusion(trials) is :all_safe {
     "Every rack is safe, whichever unit fails."
   } else {
     "No rack overheated during the run, but some are undecided."
   }
 }
 
-fn count_undecided(failure: Failure) -> Int {
-  failure.findings.count(finding => finding.outcome.verdict is :still_warming | :not_shown_safe)
+fn count_undecided(trial: Trial) -> Int {
+  trial.findings.count(finding => finding.outcome.verdict is :still_warming | :not_shown_safe)
 }
 
-fn summary(room: Room, failures: [Failure]) -> Text {
+fn summary(room: Room, trials: [Trial]) -> Text {
   var rows: List<List<Text>> = [
     ["Failed unit", "First to overheat", "After", "Overheat", "Undecided", "Safe"],
   ]
-  for failure in failures {
-    first = first_overheating(failure)
+  for trial in trials {
+    first = first_overheating(trial)
     rows.push([
-      room.units[failure.unit].name,
+      room.units[trial.unit].name,
       if first is some(found) { room.racks[found.rack].name } else { "-" },
       if first is some(found) { time_text(found.time) } else { "-" },
-      "{failure.findings.count(finding => finding.outcome.verdict is :overheats(_))}",
-      "{count_undecided(failure)}",
-      "{failure.findings.count(finding => finding.outcome.verdict is :safe)}",
+      "{trial.findings.count(finding => finding.outcome.verdict is :overheats(_))}",
+      "{count_undecided(trial)}",
+      "{trial.findings.count(finding => finding.outcome.verdict is :safe)}",
     ])
   }
 
   unicode.format_table(rows, [:left, :left, :right, :right, :right, :right])
 }
 
-fn rack_table(room: Room, failure: Failure) -> Text {
+fn rack_table(room: Room, trial: Trial) -> Text {
   var rows: List<List<Text>> = [["Rack", "Zone", "Limit", "Peak", "At end", "Result"]]
-  for finding in failure.findings {
+  for finding in trial.findings {
     rack = room.racks[finding.rack]
     rows.push([
       rack.name,

@@ -91,21 +91,21 @@ test "the tables read back as the study" (zones: [SomeZone; 3], units: [SomeUnit
   // The racks are reversed, so that a rack's position isn't its zone's.
   var room = room_of(zones, units)
   room.racks.reverse()
-  failures = study.fail_each_unit(room, 70)
-  report = render(room, failures, 70s)
+  trials = study.run_trials(room, 70)
+  report = render(room, trials, 70s)
   sections = report.split_text("\n\n").map(section => section.lines())
-  expect sections[1].size == 1 + failures.size
-  for at, failure in failures {
-    unit = room.units[failure.unit].name
+  expect sections[1].size == 1 + trials.size
+  for at, trial in trials {
+    unit = room.units[trial.unit].name
     lines = sections[2 + at]
     expect lines[0] == "If {unit} fails:" and lines.size == 2 + room.racks.size
-    for row, finding in failure.findings { check_rack_line(lines[2 + row], room, finding) }
+    for row, finding in trial.findings { check_rack_line(lines[2 + row], room, finding) }
     check_summary_line(sections[1][1 + at], unit, lines[2..])
   }
 
   has_advice = report.contains("\nAn undecided rack may yet overheat.")
   expect has_advice == report.contains("undecided: ")
-  expect sections.size == 2 + failures.size + if has_advice { 1 } else { 0 }
+  expect sections.size == 2 + trials.size + if has_advice { 1 } else { 0 }
 }
 
 // What happens to the racks with nothing failed, found another way: take out the standbys, and fail
@@ -113,7 +113,7 @@ test "the tables read back as the study" (zones: [SomeZone; 3], units: [SomeUnit
 fn ordinary_day(room: Room, seconds: Int) -> List<Finding> {
   var units: List<Unit> = [Unit { name: "idle", zone: 0, capacity: 0, duty: :running }]
   units.append(room.units.filter(unit => unit.duty is :running))
-  study.fail_each_unit(Room { ..room, units }, seconds)[0].findings
+  study.run_trials(Room { ..room, units }, seconds)[0].findings
 }
 
 test "a room is called safe just when it is, with nothing failed and after each failure" (
@@ -130,11 +130,11 @@ test "a room is called safe just when it is, with nothing failed and after each 
     room.units.push(Unit { name: "spare", zone: at, capacity: 99, duty: :standby(Seconds(delay)) })
   }
 
-  failures = study.fail_each_unit(room, 70)
-  findings = ordinary_day(room, 70) + failures.flat_map(failure => failure.findings)
+  trials = study.run_trials(room, 70)
+  findings = ordinary_day(room, 70) + trials.flat_map(trial => trial.findings)
   is_safe = findings.all(finding => finding.outcome.verdict is :safe)
-  expect render(room, failures, 70s).starts_with("Every rack is safe") == is_safe
-  expect (conclusion(failures) is :all_safe) == is_safe
+  expect render(room, trials, 70s).starts_with("Every rack is safe") == is_safe
+  expect (conclusion(trials) is :all_safe) == is_safe
 }
 
 fn crossing_times(findings: [Finding]) -> List<Duration> {
@@ -150,10 +150,10 @@ test "a unit is blamed just when its failure brings a crossing sooner than any w
 ) {
   set_time_limit(120s)
   room = room_of(zones, units)
-  failures = study.fail_each_unit(room, 70)
+  trials = study.run_trials(room, 70)
   anyway = crossing_times(ordinary_day(room, 70))
-  is_to_blame = failures.any(
-    failure => crossing_times(failure.findings).any(time => anyway.all(other => time < other))
+  is_to_blame = trials.any(
+    trial => crossing_times(trial.findings).any(time => anyway.all(other => time < other))
   )
-  expect render(room, failures, 70s).lines()[0].contains(" after unit-") == is_to_blame
+  expect render(room, trials, 70s).lines()[0].contains(" after unit-") == is_to_blame
 }

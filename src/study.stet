@@ -8,7 +8,7 @@ import ./verdict { Outcome, Verdict }
 // `rack` and `unit` are positions in the room.
 pub data Finding { rack: Size, outcome: Outcome }
 
-pub type Failure { pub readonly unit: Size, pub readonly findings: List<Finding> }
+pub type Trial { pub readonly unit: Size, pub readonly findings: List<Finding> }
   claim is_worst_first(@findings)
 
 // Racks that overheat come first, soonest at the top, and the safe ones come last. Racks that tie
@@ -63,22 +63,17 @@ spec fn are_findings_of(findings: [Finding], racks: [Rack], model: Model, second
     }
 }
 
-pub fn fail_each_unit(room: Room, seconds: Int) -> List<Failure> {
+pub fn run_trials(room: Room, seconds: Int) -> List<Trial> {
   // Each running unit is failed once, in the order of the file, and no standby is.
   claim if succeeds {
-    result.map(failure => Int(failure.unit))
+    result.map(trial => Int(trial.unit))
       == range_list(0, room.units.size).filter(at => room.units[at].duty is :running)
   }
 
   claim if succeeds {
-    every failure in result {
-      failure.unit < room.units.size
-        and are_findings_of(
-          failure.findings,
-          room.racks,
-          Model.after_failure(room, failure.unit),
-          seconds,
-        )
+    every trial in result {
+      trial.unit < room.units.size
+        and are_findings_of(trial.findings, room.racks, Model.for_trial(room, trial.unit), seconds)
     }
   }
 
@@ -87,19 +82,19 @@ pub fn fail_each_unit(room: Room, seconds: Int) -> List<Failure> {
     if unit.duty is :running { running.push(at) }
   }
 
-  cores.map(running, unit => Failure { unit, findings: fail_unit(room, unit, seconds) })
+  cores.map(running, unit => Trial { unit, findings: run_trial(room, unit, seconds) })
 }
 
-fn fail_unit(room: Room, unit: Size, seconds: Int) -> List<Finding> {
+fn run_trial(room: Room, unit: Size, seconds: Int) -> List<Finding> {
   require unit < room.units.size
   claim if succeeds {
-    are_findings_of(result, room.racks, Model.after_failure(room, unit), seconds)
+    are_findings_of(result, room.racks, Model.for_trial(room, unit), seconds)
   }
 
   claim if succeeds { is_worst_first(result) }
   claim fails == model.has_too_little_mass(room)
 
-  failed = Model.after_failure(room, unit)
+  failed = Model.for_trial(room, unit)
   inlets = room.racks.map(rack => Inlet { zone: rack.zone, limit: temperature_of(rack.limit) })
   worst_first(verdict.judge(failed, inlets, seconds * failed.steps_per_second))
 }

@@ -18,16 +18,16 @@ test "each running unit fails alone, and racks come in the order they overheat" 
     rack delicate zone=west heat=0kW limit=24C
     """)
 
-  failures = fail_each_unit(room, 600)
-  expect failures.map(failure => failure.unit) == [0, 2]
-  expect failures[0].findings.map(finding => (finding.rack, finding.outcome.verdict)) == [
+  trials = run_trials(room, 600)
+  expect trials.map(trial => trial.unit) == [0, 2]
+  expect trials[0].findings.map(finding => (finding.rack, finding.outcome.verdict)) == [
     (4, :overheats(Crossing { step: 1201, time: 120s })),
     (2, :overheats(Crossing { step: 3001, time: 300s })),
     (3, :overheats(Crossing { step: 3001, time: 300s })),
     (1, :still_warming),
     (0, :safe),
   ]
-  expect failures[1].findings.all(finding => finding.outcome.verdict is :safe)
+  expect trials[1].findings.all(finding => finding.outcome.verdict is :safe)
 }
 
 test "a rack that starts over its limit comes before one that starts at it" {
@@ -37,7 +37,7 @@ test "a rack that starts over its limit comes before one that starts at it" {
     rack at-limit zone=closet heat=5kW limit=27C
     rack over zone=closet heat=5kW limit=26C
     """)
-  expect fail_each_unit(room, 1)[0].findings.map(finding => finding.rack) == [1, 0]
+  expect run_trials(room, 1)[0].findings.map(finding => finding.rack) == [1, 0]
 }
 
 // The spec's words in plain floats, with a step of its own. Returns the zones' temperatures at each
@@ -77,9 +77,9 @@ const tolerance = 0.06
 test "agrees with a plain simulation" (zones: [SomeZone; 3], units: [SomeUnit; 3]) {
   set_time_limit(120s)
   room = room_of(zones, units)
-  for failure in fail_each_unit(room, 60) {
-    history = plain_history(room, failure.unit, 90)
-    for finding in failure.findings {
+  for trial in run_trials(room, 60) {
+    history = plain_history(room, trial.unit, 90)
+    for finding in trial.findings {
       rack = room.racks[finding.rack]
       limit = F64(rack.limit)
       inlet = history.map(temperatures => temperatures[rack.zone])
@@ -114,10 +114,10 @@ test "a room with cooling to spare is shown safe, wherever its units are" (
   var room =
     room_of(zones, [first, second].map(zone => SomeUnit { zone, capacity: 12, delay: none }))
   for edit rack in room.racks { rack.limit = 45 }
-  failures = fail_each_unit(room, 1800)
-  expect failures.size == 2
-  for failure in failures {
-    expect failure.findings.map(finding => finding.outcome.verdict) == [:safe, :safe, :safe]
+  trials = run_trials(room, 1800)
+  expect trials.size == 2
+  for trial in trials {
+    expect trial.findings.map(finding => finding.outcome.verdict) == [:safe, :safe, :safe]
   }
 }
 
@@ -138,7 +138,7 @@ test "a room's results don't depend on its size" (
   for edit airflow in larger.airflows { airflow.flow *= scale }
   for edit unit in larger.units { unit.capacity *= scale }
   for edit rack in larger.racks { rack.heat *= scale }
-  expect fail_each_unit(larger, minutes * 60) == fail_each_unit(room, minutes * 60)
+  expect run_trials(larger, minutes * 60) == run_trials(room, minutes * 60)
 }
 
 // These come from the whole of each number's range.
@@ -163,7 +163,7 @@ test "no room that a file can describe overflows" (any_zones: [AnyZone; 3], limi
   }
 
   room = Room { zones, airflows, units, racks }
-  failures = fail_each_unit(room, 2) catch model.TooLittleMass(_) {
+  trials = run_trials(room, 2) catch model.TooLittleMass(_) {
     // Each zone has its own airflow, and that of the zone before it.
     expect [0, 1, 2].any(at => {
       zones[at].mass * 100 < (airflows[at].flow + airflows[(at + 2) % 3].flow) * 12
@@ -172,5 +172,5 @@ test "no room that a file can describe overflows" (any_zones: [AnyZone; 3], limi
     return
   }
 
-  expect failures.size == units.count(unit => unit.duty is :running)
+  expect trials.size == units.count(unit => unit.duty is :running)
 }
