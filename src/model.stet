@@ -1,4 +1,4 @@
-// A room with one unit failed, in the simulation's own units.
+// A room with one unit failed, or none, in the simulation's own units.
 //
 // They're whole numbers, so that heat can be moved without losing any. Temperatures are in
 // billionths of a degree, and power is in picowatts. Heat is in picowatts times steps, so one step
@@ -67,6 +67,14 @@ spec fn watts_in(racks: [Rack], zone: Int) -> Int {
   racks.sum(rack => if rack.zone == zone { rack.heat.units } else { 0 })
 }
 
+spec fn running_watts(units: [Unit], zone: Int) -> Int {
+  units.sum(unit => if unit.zone == zone and unit.duty is :running {
+    unit.capacity.units
+  } else {
+    0
+  })
+}
+
 // Whether `zone` stands for the room's zone at position `at`, with the heat of just its own racks.
 spec fn is_zone_of(zone: Zone, room: Room, at: Int, steps_per_second: Int) -> Bool {
   given = room.zones.get(at) else return false
@@ -101,14 +109,25 @@ pub spec fn has_too_little_mass(room: Room) -> Bool {
   }
 }
 
-// Builds the model of `room` after the unit at position `failed` has stopped.
-pub fn Model.for_trial(room: Room, failed: Size) -> Model {
-  require failed < room.units.size
+// Builds the model of `room` after the unit at position `failed` has stopped, or with nothing
+// failed if that's none.
+pub fn Model.for_trial(room: Room, failed: Size?) -> Model {
+  require if failed is some(stopped) { stopped < room.units.size }
 
   // Every unit but the failed one is there, once, and none starts before its delay has passed.
-  claim if succeeds {
-    result.coolers.size == room.units.size - 1 and every at, unit in room.units.without(failed) {
+  claim if succeeds and failed is some(stopped) {
+    result.coolers.size == room.units.size - 1 and every at, unit in room.units.without(stopped) {
       stands_for(result.coolers[at], unit, result.steps_per_second)
+    }
+  }
+
+  // With nothing failed, a zone has its running units' capacity at every step, and no standby's.
+  claim if succeeds and failed is none {
+    every zone in 0..room.zones.size {
+      every step: Size {
+        physics.capacity(result.coolers, step, zone)
+          == running_watts(room.units, zone) * 1_000_000_000_000
+      }
     }
   }
 
@@ -160,10 +179,16 @@ pub fn Model.for_trial(room: Room, failed: Size) -> Model {
     links_carry_the_shared_air(links, room.airflows, at)
   }
 
-  var survivors = copy room.units
-  _ = survivors.remove(failed)
-  coolers = survivors.map(unit => cooler_of(unit, steps_per_second))
+  coolers = units_that_cool(room.units, failed).map(unit => cooler_of(unit, steps_per_second))
   Model { steps_per_second, zones, links, coolers }
+}
+
+// Only a failure starts the standbys.
+fn units_that_cool(units: [Unit], failed: Size?) -> List<Unit> {
+  stopped = failed else return units.filter(unit => unit.duty is :running)
+  var survivors = copy units
+  _ = survivors.remove(stopped)
+  survivors
 }
 
 // A delay that ends partway through a step is rounded up, so that a unit never starts early.

@@ -37,6 +37,18 @@ test "converts a room, and leaves out the failed unit" {
   }
 }
 
+test "with nothing failed, every running unit cools, and no standby does" {
+  room = room_with("""
+    standby spare zone=west capacity=7kW delay={each("0s", "0.001s", "90s")}
+    unit second zone=west capacity=5kW
+    """)
+
+  expect Model.for_trial(room, none).coolers == [
+    Cooler { zone: 0, capacity: 60 * kilowatt, first_step: 0 },
+    Cooler { zone: 0, capacity: 5 * kilowatt, first_step: 0 },
+  ]
+}
+
 test "a delay that ends inside a step waits for the next one" {
   room = room_with("standby spare zone=west capacity=7kW delay=1.001s")
   expect Model.for_trial(room, 0).coolers[0].first_step == 11
