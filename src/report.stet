@@ -1,4 +1,4 @@
-// Words a study for the engineer: a headline, a line for each failure, and then its racks.
+// Words a study for the engineer: a headline, a line for each trial, and then its racks.
 import unicode
 import ./model { Temperature, degree }
 import ./room { Room }
@@ -18,20 +18,33 @@ pub fn conclusion(trials: [Trial]) -> Conclusion {
 
   if trials.any(trial => trial.findings.any(finding => finding.outcome.verdict is :overheats(_))) {
     :some_overheat
-  } else if trials.all(trial => trial.findings.all(finding => finding.outcome.verdict is :safe)) {
+  } else if trials.all(is_all_safe) {
     :all_safe
   } else {
     :undecided
   }
 }
 
+fn is_all_safe(trial: Trial) -> Bool {
+  trial.findings.all(finding => finding.outcome.verdict is :safe)
+}
+
+// A room that's safe with nothing failed is what the reader expects, so that goes unsaid.
+fn is_shown(trial: Trial) -> Bool { trial.failed is not none or not is_all_safe(trial) }
+
 pub fn render(room: Room, trials: [Trial], duration: Duration) -> Text {
   claim result.starts_with(headline(room, trials))
 
-  var report = "{headline(room, trials)}\nEach failure was followed for {time_text(duration)}.\n\n"
-  report += summary(room, trials)
+  var report = "{headline(room, trials)}\nEach failure was followed for {time_text(duration)}.\n"
+  if trials.any(trial => trial.failed is none and first_overheating(trial) is not none) {
+    report += "The room overheats even with nothing failed.\n"
+  }
+
+  report += "\n{summary(room, trials)}"
   for trial in trials {
-    report += "\nIf {room.units[trial.unit].name} fails:\n{rack_table(room, trial)}"
+    if not is_shown(trial) { continue }
+    failed = if trial.failed is some(unit) { room.units[unit].name } else { "nothing" }
+    report += "\nIf {failed} fails:\n{rack_table(room, trial)}"
   }
 
   if trials.any(trial => count_undecided(trial) > 0) {
@@ -42,11 +55,11 @@ pub fn render(room: Room, trials: [Trial], duration: Duration) -> Text {
   report
 }
 
-data Overheating { unit: Size, rack: Size, time: Duration }
+data Overheating { failed: Size?, rack: Size, time: Duration }
 
-// Whether `found` is one of the failure's crossings, with its own unit, rack and time.
+// Whether `found` is one of the trial's crossings, with its own failed unit, rack and time.
 spec fn happens_in(found: Overheating, trial: Trial) -> Bool {
-  found.unit == trial.unit and any finding in trial.findings {
+  found.failed == trial.failed and any finding in trial.findings {
     finding.rack == found.rack
       and finding.outcome.verdict is :overheats(crossing)
       and crossing.time == found.time
@@ -68,7 +81,7 @@ fn first_overheating(trial: Trial) -> Overheating? {
 
   first = try trial.findings.first()
   :overheats(crossing) = first.outcome.verdict else return none
-  Overheating { unit: trial.unit, rack: first.rack, time: crossing.time }
+  Overheating { failed: trial.failed, rack: first.rack, time: crossing.time }
 }
 
 fn worst_case(trials: [Trial]) -> Overheating? {
@@ -78,14 +91,31 @@ fn worst_case(trials: [Trial]) -> Overheating? {
 
   claim every trial in trials { has_nothing_sooner(trial, result) }
 
-  trials.filter_map(first_overheating).min_by(first => first.time)
+  // No unit is blamed if a rack overheats as soon with nothing failed.
+  claim if result is some(worst) and worst.failed is not none {
+    every trial in trials {
+      every finding in trial.findings {
+        if trial.failed is none and finding.outcome.verdict is :overheats(crossing) {
+          worst.time < crossing.time
+        }
+      }
+    }
+  }
+
+  trials.filter_map(first_overheating).min_by(first => (first.time, first.failed is not none))
 }
 
 fn headline(room: Room, trials: [Trial]) -> Text {
-  claim if worst_case(trials) is some(worst) {
+  claim if worst_case(trials) is some(worst) and worst.failed is some(unit) {
     result
       == "Worst case: {room.racks[worst.rack].name} overheats {time_text(worst.time)} "
-        + "after {room.units[worst.unit].name} fails."
+        + "after {room.units[unit].name} fails."
+  }
+
+  claim if worst_case(trials) is some(worst) and worst.failed is none {
+    result
+      == "Worst case: {room.racks[worst.rack].name} overheats after {time_text(worst.time)}, "
+        + "with nothing failed."
   }
 
   // It never reassures anyone wrongly, and never raises a false alarm.
@@ -94,8 +124,11 @@ fn headline(room: Room, trials: [Trial]) -> Text {
 
   if worst_case(trials) is some(worst) {
     rack = room.racks[worst.rack].name
-    unit = room.units[worst.unit].name
-    "Worst case: {rack} overheats {time_text(worst.time)} after {unit} fails."
+    time = time_text(worst.time)
+    match worst.failed {
+      some(unit) => "Worst case: {rack} overheats {time} after {room.units[unit].name} fails."
+      none => "Worst case: {rack} overheats after {time}, with nothing failed."
+    }
   } else if conclusion(trials) is :all_safe {
     "Every rack is safe, whichever unit fails."
   } else {
@@ -112,9 +145,10 @@ fn summary(room: Room, trials: [Trial]) -> Text {
     ["Failed unit", "First to overheat", "After", "Overheat", "Undecided", "Safe"],
   ]
   for trial in trials {
+    if not is_shown(trial) { continue }
     first = first_overheating(trial)
     rows.push([
-      room.units[trial.unit].name,
+      if trial.failed is some(unit) { room.units[unit].name } else { "no failure" },
       if first is some(found) { room.racks[found.rack].name } else { "-" },
       if first is some(found) { time_text(found.time) } else { "-" },
       "{trial.findings.count(finding => finding.outcome.verdict is :overheats(_))}",

@@ -94,18 +94,26 @@ test "the tables read back as the study" (zones: [SomeZone; 3], units: [SomeUnit
   trials = study.run_trials(room, 70)
   report = render(room, trials, 70s)
   sections = report.split_text("\n\n").map(section => section.lines())
-  expect sections[1].size == 1 + trials.size
-  for at, trial in trials {
-    unit = room.units[trial.unit].name
+  verdicts = ordinary_day(room, 70).map(finding => finding.outcome.verdict)
+  if verdicts.any(each_one => each_one is :overheats(_)) {
+    expect sections[0][2..].join("\n") == "The room overheats even with nothing failed."
+  } else {
+    expect sections[0].size == 2
+  }
+
+  shown = trials[if verdicts == [:safe, :safe, :safe] { 1 } else { 0 }..]
+  expect sections[1].size == 1 + shown.size
+  for at, trial in shown {
+    unit = trial.failed.map(failed => room.units[failed].name)
     lines = sections[2 + at]
-    expect lines[0] == "If {unit} fails:" and lines.size == 2 + room.racks.size
+    expect lines[0] == "If {unit else "nothing"} fails:" and lines.size == 2 + room.racks.size
     for row, finding in trial.findings { check_rack_line(lines[2 + row], room, finding) }
-    check_summary_line(sections[1][1 + at], unit, lines[2..])
+    check_summary_line(sections[1][1 + at], unit else "no failure", lines[2..])
   }
 
   has_advice = report.contains("\nAn undecided rack may yet overheat.")
   expect has_advice == report.contains("undecided: ")
-  expect sections.size == 2 + trials.size + if has_advice { 1 } else { 0 }
+  expect sections.size == 2 + shown.size + if has_advice { 1 } else { 0 }
 }
 
 // What happens to the racks with nothing failed, found another way: take out the standbys, and fail
@@ -113,7 +121,7 @@ test "the tables read back as the study" (zones: [SomeZone; 3], units: [SomeUnit
 fn ordinary_day(room: Room, seconds: Int) -> List<Finding> {
   var units: List<Unit> = [Unit { name: "idle", zone: 0, capacity: 0, duty: :running }]
   units.append(room.units.filter(unit => unit.duty is :running))
-  study.run_trials(Room { ..room, units }, seconds)[0].findings
+  study.run_trials(Room { ..room, units }, seconds)[1].findings
 }
 
 test "a room is called safe just when it is, with nothing failed and after each failure" (
@@ -131,7 +139,7 @@ test "a room is called safe just when it is, with nothing failed and after each 
   }
 
   trials = study.run_trials(room, 70)
-  findings = ordinary_day(room, 70) + trials.flat_map(trial => trial.findings)
+  findings = ordinary_day(room, 70) + trials[1..].flat_map(trial => trial.findings)
   is_safe = findings.all(finding => finding.outcome.verdict is :safe)
   expect render(room, trials, 70s).starts_with("Every rack is safe") == is_safe
   expect (conclusion(trials) is :all_safe) == is_safe
@@ -152,7 +160,7 @@ test "a unit is blamed just when its failure brings a crossing sooner than any w
   room = room_of(zones, units)
   trials = study.run_trials(room, 70)
   anyway = crossing_times(ordinary_day(room, 70))
-  is_to_blame = trials.any(
+  is_to_blame = trials[1..].any(
     trial => crossing_times(trial.findings).any(time => anyway.all(other => time < other))
   )
   expect render(room, trials, 70s).lines()[0].contains(" after unit-") == is_to_blame

@@ -1,4 +1,4 @@
-// Steps a model from the failure to the end of the run, and watches the racks' inlets.
+// Steps a model from the start of a run to its end, and watches the racks' inlets.
 import ./heat
 import ./model { Heat, Inlet, Model }
 import ./physics

@@ -1,14 +1,16 @@
-// Fails each running unit in turn, and puts the racks in the order they overheat.
+// Follows the room with nothing failed, and then with each running unit failed in turn, and puts
+// the racks in the order they overheat.
 import cores
 import ./model { Inlet, Model, temperature_of }
 import ./physics
 import ./room { Rack, Room }
 import ./verdict { Outcome, Verdict }
 
-// `rack` and `unit` are positions in the room.
+// `rack` is a position in the room.
 pub data Finding { rack: Size, outcome: Outcome }
 
-pub type Trial { pub readonly unit: Size, pub readonly findings: List<Finding> }
+// One run of the room. `failed` is a unit's position in it, or none if nothing fails.
+pub type Trial { pub readonly failed: Size?, pub readonly findings: List<Finding> }
   claim is_worst_first(@findings)
 
 // Racks that overheat come first, soonest at the top, and the safe ones come last. Racks that tie
@@ -64,39 +66,47 @@ spec fn are_findings_of(findings: [Finding], racks: [Rack], model: Model, second
 }
 
 pub fn run_trials(room: Room, seconds: Int) -> List<Trial> {
-  // Each running unit is failed once, in the order of the file, and no standby is.
+  // Nothing fails in the first trial.
+  claim if succeeds { result.size > 0 and result[0].failed is none }
+
+  // Then each running unit is failed once, in the order of the file, and no standby is.
   claim if succeeds {
-    result.map(trial => Int(trial.unit))
+    result[1..].map(trial => if trial.failed is some(unit) { Int(unit) } else { -1 })
       == range_list(0, room.units.size).filter(at => room.units[at].duty is :running)
   }
 
   claim if succeeds {
     every trial in result {
-      trial.unit < room.units.size
-        and are_findings_of(trial.findings, room.racks, Model.for_trial(room, trial.unit), seconds)
+      (if trial.failed is some(unit) { unit < room.units.size })
+        and are_findings_of(
+          trial.findings,
+          room.racks,
+          Model.for_trial(room, trial.failed),
+          seconds,
+        )
     }
   }
 
-  var running = List<Size>()
+  var to_fail: List<Size?> = [none]
   for at, unit in room.units {
-    if unit.duty is :running { running.push(at) }
+    if unit.duty is :running { to_fail.push(at) }
   }
 
-  cores.map(running, unit => Trial { unit, findings: run_trial(room, unit, seconds) })
+  cores.map(to_fail, failed => Trial { failed, findings: run_trial(room, failed, seconds) })
 }
 
-fn run_trial(room: Room, unit: Size, seconds: Int) -> List<Finding> {
-  require unit < room.units.size
+fn run_trial(room: Room, failed: Size?, seconds: Int) -> List<Finding> {
+  require if failed is some(unit) { unit < room.units.size }
   claim if succeeds {
-    are_findings_of(result, room.racks, Model.for_trial(room, unit), seconds)
+    are_findings_of(result, room.racks, Model.for_trial(room, failed), seconds)
   }
 
   claim if succeeds { is_worst_first(result) }
   claim fails == model.has_too_little_mass(room)
 
-  failed = Model.for_trial(room, unit)
+  simulated = Model.for_trial(room, failed)
   inlets = room.racks.map(rack => Inlet { zone: rack.zone, limit: temperature_of(rack.limit) })
-  worst_first(verdict.judge(failed, inlets, seconds * failed.steps_per_second))
+  worst_first(verdict.judge(simulated, inlets, seconds * simulated.steps_per_second))
 }
 
 fn worst_first(outcomes: [Outcome]) -> List<Finding> {

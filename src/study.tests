@@ -19,15 +19,15 @@ test "each running unit fails alone, and racks come in the order they overheat" 
     """)
 
   trials = run_trials(room, 600)
-  expect trials.map(trial => trial.unit) == [0, 2]
-  expect trials[0].findings.map(finding => (finding.rack, finding.outcome.verdict)) == [
+  expect trials.map(trial => trial.failed) == [none, 0, 2]
+  expect trials[1].findings.map(finding => (finding.rack, finding.outcome.verdict)) == [
     (4, :overheats(Crossing { step: 1201, time: 120s })),
     (2, :overheats(Crossing { step: 3001, time: 300s })),
     (3, :overheats(Crossing { step: 3001, time: 300s })),
     (1, :still_warming),
     (0, :safe),
   ]
-  expect trials[1].findings.all(finding => finding.outcome.verdict is :safe)
+  expect trials[each(0, 2)].findings.all(finding => finding.outcome.verdict is :safe)
 }
 
 test "a rack that starts over its limit comes before one that starts at it" {
@@ -37,12 +37,12 @@ test "a rack that starts over its limit comes before one that starts at it" {
     rack at-limit zone=closet heat=5kW limit=27C
     rack over zone=closet heat=5kW limit=26C
     """)
-  expect run_trials(room, 1)[0].findings.map(finding => finding.rack) == [1, 0]
+  expect run_trials(room, 1)[1].findings.map(finding => finding.rack) == [1, 0]
 }
 
 // The spec's words in plain floats, with a step of its own. Returns the zones' temperatures at each
 // hundredth of a second.
-fn plain_history(room: Room, failed: Int, seconds: Int) -> List<List<F64>> {
+fn plain_history(room: Room, failed: Size?, seconds: Int) -> List<List<F64>> {
   var now = room.zones.map(zone => F64(zone.start))
   var history: List<List<F64>> = [now]
   for tick in 0..seconds * 100 {
@@ -54,8 +54,9 @@ fn plain_history(room: Room, failed: Int, seconds: Int) -> List<List<F64>> {
     }
 
     for at, unit in room.units {
-      is_waiting = unit.duty is :standby(delay) and F64(tick) / 100.0 < F64(delay)
-      if at != failed and not is_waiting { cooling[unit.zone] += F64(unit.capacity) }
+      is_waiting =
+        unit.duty is :standby(delay) and (failed is none or F64(tick) / 100.0 < F64(delay))
+      if failed != some(at) and not is_waiting { cooling[unit.zone] += F64(unit.capacity) }
     }
 
     for at, zone in room.zones {
@@ -78,7 +79,7 @@ test "agrees with a plain simulation" (zones: [SomeZone; 3], units: [SomeUnit; 3
   set_time_limit(120s)
   room = room_of(zones, units)
   for trial in run_trials(room, 60) {
-    history = plain_history(room, trial.unit, 90)
+    history = plain_history(room, trial.failed, 90)
     for finding in trial.findings {
       rack = room.racks[finding.rack]
       limit = F64(rack.limit)
@@ -115,7 +116,7 @@ test "a room with cooling to spare is shown safe, wherever its units are" (
     room_of(zones, [first, second].map(zone => SomeUnit { zone, capacity: 12, delay: none }))
   for edit rack in room.racks { rack.limit = 45 }
   trials = run_trials(room, 1800)
-  expect trials.size == 2
+  expect trials.size == 3
   for trial in trials {
     expect trial.findings.map(finding => finding.outcome.verdict) == [:safe, :safe, :safe]
   }
@@ -172,5 +173,5 @@ test "no room that a file can describe overflows" (any_zones: [AnyZone; 3], limi
     return
   }
 
-  expect trials.size == units.count(unit => unit.duty is :running)
+  expect trials.size == 1 + units.count(unit => unit.duty is :running)
 }

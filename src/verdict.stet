@@ -1,4 +1,4 @@
-// Decides what may be said of each rack after one failure.
+// Decides what may be said of each rack in one trial.
 import ./ceiling
 import ./heat
 import ./model { Inlet, Model, Power, Temperature, total_conductance }
