@@ -169,6 +169,199 @@ test "no unit is blamed for a rack that no unit cools" with scenarios {
   })
 }
 
+test "a failure that comes sooner keeps the headline, above the warning" with scenarios {
+  room = """
+    zone hall start=22C mass=2000kJ/K
+    unit crac-1 zone=hall capacity=15kW
+    unit crac-2 zone=hall capacity=25kW
+    rack web-1 zone=hall heat=20kW limit=35C
+    rack gpu-1 zone=hall heat=30kW limit=27C
+    """
+  expected = """
+    Worst case: gpu-1 overheats 4m 45s after crac-2 fails.
+    Each failure was followed for 20m 00s.
+    The room overheats even with nothing failed.
+
+    Failed unit  First to overheat    After  Overheat  Undecided  Safe
+    no failure   gpu-1              16m 40s         1          1     0
+    crac-1       gpu-1               6m 40s         2          0     0
+    crac-2       gpu-1               4m 45s         2          0     0
+
+    If nothing fails:
+    Rack   Zone   Limit    Peak  At end  Result
+    gpu-1  hall  27.00C  28.00C  28.00C  OVERHEATS after 16m 40s
+    web-1  hall  35.00C  28.00C  28.00C  undecided: still warming
+
+    If crac-1 fails:
+    Rack   Zone   Limit    Peak  At end  Result
+    gpu-1  hall  27.00C  37.00C  37.00C  OVERHEATS after 6m 40s
+    web-1  hall  35.00C  37.00C  37.00C  OVERHEATS after 17m 20s
+
+    If crac-2 fails:
+    Rack   Zone   Limit    Peak  At end  Result
+    gpu-1  hall  27.00C  43.00C  43.00C  OVERHEATS after 4m 45s
+    web-1  hall  35.00C  43.00C  43.00C  OVERHEATS after 12m 22s
+
+    An undecided rack may yet overheat. A longer run (--for) may settle it,
+    unless the units that are left have no capacity to spare.
+
+    """
+  with_tool(() => {
+    expect run_command("- --for 20m", input: room)
+      == CommandResult { exit_code: 1, stdout: expected }
+  })
+}
+
+test "a rack that's undecided only with nothing failed exits with 3" with scenarios {
+  room = """
+    zone hall start=22C mass=2000kJ/K
+    unit crac-1 zone=hall capacity=40kW
+    standby crac-2 zone=hall capacity=60kW delay=30s
+    rack gpu-1 zone=hall heat=50kW limit=27C
+    """
+  expected = """
+    No rack overheated during the run, but some are undecided.
+    Each failure was followed for 10m 00s.
+
+    Failed unit  First to overheat  After  Overheat  Undecided  Safe
+    no failure   -                      -         0          1     0
+    crac-1       -                      -         0          0     1
+
+    If nothing fails:
+    Rack   Zone   Limit    Peak  At end  Result
+    gpu-1  hall  27.00C  25.00C  25.00C  undecided: still warming
+
+    If crac-1 fails:
+    Rack   Zone   Limit    Peak  At end  Result
+    gpu-1  hall  27.00C  22.75C  22.00C  safe
+
+    An undecided rack may yet overheat. A longer run (--for) may settle it,
+    unless the units that are left have no capacity to spare.
+
+    """
+  with_tool(() => {
+    expect run_command("- --for 10m", input: room)
+      == CommandResult { exit_code: 3, stdout: expected }
+  })
+}
+
+test "a rack that starts too hot isn't blamed on a unit" with scenarios {
+  room = """
+    zone hall start=26C mass=1000kJ/K setpoint=20C
+    unit crac-1 zone=hall capacity=30kW
+    unit crac-2 zone=hall capacity=30kW
+    rack tape-1 zone=hall heat=10kW limit=25C
+    rack web-1 zone=hall heat=10kW limit=32C
+    """
+  expected = """
+    Worst case: tape-1 overheats after 0s, with nothing failed.
+    Each failure was followed for 20m 00s.
+    The room overheats even with nothing failed.
+
+    Failed unit  First to overheat  After  Overheat  Undecided  Safe
+    no failure   tape-1                0s         1          0     1
+    crac-1       tape-1                0s         1          0     1
+    crac-2       tape-1                0s         1          0     1
+
+    If nothing fails:
+    Rack    Zone   Limit    Peak  At end  Result
+    tape-1  hall  25.00C  26.00C  20.00C  OVERHEATS from the start
+    web-1   hall  32.00C  26.00C  20.00C  safe
+
+    If crac-1 fails:
+    Rack    Zone   Limit    Peak  At end  Result
+    tape-1  hall  25.00C  26.00C  20.00C  OVERHEATS from the start
+    web-1   hall  32.00C  26.00C  20.00C  safe
+
+    If crac-2 fails:
+    Rack    Zone   Limit    Peak  At end  Result
+    tape-1  hall  25.00C  26.00C  20.00C  OVERHEATS from the start
+    web-1   hall  32.00C  26.00C  20.00C  safe
+
+    """
+  with_tool(() => {
+    expect run_command("- --for 20m", input: room)
+      == CommandResult { exit_code: 1, stdout: expected }
+  })
+}
+
+test "the run with nothing failed isn't shown if every rack is safe in it" with scenarios {
+  room = """
+    zone west start=22C mass=2000kJ/K
+    zone closet start=22C mass=100kJ/K
+    air west closet flow=1m3/s
+    unit crac-1 zone=west capacity=40kW
+    unit crac-2 zone=west capacity=40kW
+    rack web-1 zone=west heat=30kW limit=27C
+    rack net-1 zone=closet heat=2kW limit=30C
+    """
+  expected = """
+    Every rack is safe, whichever unit fails.
+    Each failure was followed for 4h 00m 00s.
+
+    Failed unit  First to overheat  After  Overheat  Undecided  Safe
+    crac-1       -                      -         0          0     2
+    crac-2       -                      -         0          0     2
+
+    If crac-1 fails:
+    Rack   Zone     Limit    Peak  At end  Result
+    web-1  west    27.00C  22.00C  22.00C  safe
+    net-1  closet  30.00C  23.67C  23.67C  safe
+
+    If crac-2 fails:
+    Rack   Zone     Limit    Peak  At end  Result
+    web-1  west    27.00C  22.00C  22.00C  safe
+    net-1  closet  30.00C  23.67C  23.67C  safe
+
+    """
+  with_tool(() => {
+    expect run_command("-", input: room) == CommandResult { stdout: expected }
+  })
+}
+
+test "a room that only overheats after a failure gets no warning" with scenarios {
+  room = """
+    zone hall start=22C mass=2000kJ/K
+    unit crac-1 zone=hall capacity=40kW
+    standby crac-2 zone=hall capacity=60kW delay=300s
+    rack gpu-1 zone=hall heat=40kW limit=27C
+    """
+  expected = """
+    Worst case: gpu-1 overheats 4m 10s after crac-1 fails.
+    Each failure was followed for 30m 00s.
+
+    Failed unit  First to overheat   After  Overheat  Undecided  Safe
+    crac-1       gpu-1              4m 10s         1          0     0
+
+    If crac-1 fails:
+    Rack   Zone   Limit    Peak  At end  Result
+    gpu-1  hall  27.00C  28.00C  22.00C  OVERHEATS after 4m 10s
+
+    """
+  with_tool(() => {
+    expect run_command("- --for 30m", input: room)
+      == CommandResult { exit_code: 1, stdout: expected }
+  })
+}
+
+test "a standby with no delay still waits for a failure" with scenarios {
+  room = "{closet.replace("20kW", "5kW")}\nstandby spare zone=closet capacity=20kW delay=0s"
+  with_tool(() => {
+    result = run_command("- --for 20m", input: room)
+    expect result.exit_code == 1
+    expect result.stdout.starts_with("Worst case: a1 overheats after 10m 00s, with nothing failed.")
+  })
+}
+
+// a1 crosses at 300.3 seconds with the unit's 10 watts, and at 300 without them.
+test "crossings in the same second aren't a tie" with scenarios {
+  with_tool(() => {
+    printed = run_command("- --for 10m", input: closet.replace("20kW", "0.01kW")).stdout
+    expect printed.starts_with("Worst case: a1 overheats 5m 00s after crac fails.")
+    expect printed.contains("\nno failure   a1                 5m 00s ")
+  })
+}
+
 const readme: [u8] = embed "../README.md"
 const hall: [u8] = embed "../examples/hall.room"
 
