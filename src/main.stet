@@ -54,6 +54,13 @@ fn main() -> u8 {
       }
   }
 
+  // No room is signed off unless every rack was safe with nothing failed.
+  claim every study.run_trials(_, _) returned found {
+    result != 0 or any trial in found {
+      trial.failed is none and every finding in trial.findings { finding.outcome.verdict is :safe }
+    }
+  }
+
   // No conclusion is given without its whole report. (--help ends the program inside `cli.read`.)
   claim if result is 0 | 1 | 3 {
     any report.render(_, _, _) returned text { io.printed() == text.bytes }
