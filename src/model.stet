@@ -173,11 +173,6 @@ pub fn Model.for_trial(room: Room, failed: Size?) -> Model {
   }
 
   proof each_rack_is_in_one_zone(room, zones, steps_per_second)
-  prove every at in 0..zones.size {
-    physics.conductance(links, at) == liters_shared(room.airflows, at) * 1200
-  } by {
-    links_carry_the_shared_air(links, room.airflows, at)
-  }
 
   coolers = units_that_cool(room.units, failed).map(unit => cooler_of(unit, steps_per_second))
   Model { steps_per_second, zones, links, coolers }

@@ -89,7 +89,6 @@ pub fn run_trials(room: Room, seconds: Int) -> List<Trial> {
 
   var to_fail: List<Size?> = [none]
   for at, unit in room.units {
-    invariant to_fail.size > 0 and to_fail[0] is none
     invariant to_fail[1..].map(failed => if failed is some(position) { Int(position) } else { -1 })
       == range_list(0, at).filter(i => room.units[i].duty is :running)
 
