@@ -23,5 +23,7 @@ END
 code=0
 "$PROGRAM" extreme.room --for 720h > out || code=$?
 expect_equal "$code" 1
-expect_equal "$(grep -c 'OVERHEATS' out)" 3
-expect_equal "$(grep -c ' 2592000000000000.00C ' out)" 1
+
+# All three racks overheat, both with nothing failed and when crac fails.
+expect_equal "$(grep -c 'OVERHEATS' out)" 6
+expect_equal "$(grep -c ' 2592000000000000.00C ' out)" 2
