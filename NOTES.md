@@ -1,21 +1,9 @@
 # Notes
 
 ## Open questions about the spec
-- **How far does a unit cool?** The spec gives only a capacity. A unit that always ran flat out
-  would chill its zone without end, and hide its neighbors' trouble. So units cool a zone no further
-  than its setpoint, which is its starting temperature unless the file gives another.
-- **When has a zone stopped warming?** In exact arithmetic, a zone that levels off never quite
-  stops. Here it's still warming if it gained more in the last step than rounding can explain,
-  which is what its shared air carries for two billionths of a degree. A rack that passes that test
-  must still be shown to stay within its limit for good before it's called safe.
-- **May a rack be safe if it will warm later?** Here it may, as long as it isn't warming when the run
-  ends and can never pass its limit. Its peak is that of the run, so a longer run may show more.
-- **How close is too close to call?** Verdicts have no margin for the error of stepping, which can
-  be a hundredth of a degree or more. A rack that only grazes its limit may be judged either way.
-- **What if a rack would overheat with nothing failed?** The room isn't checked for that, so the rack
-  is listed under every failure, and the headline names a unit that may not be to blame.
-- **Which standby units start?** All of them, whichever unit fails. Their delays count from the
-  failure, and they never fail themselves.
+- **What counts as a tie for the headline?** Crossings are compared to the microsecond, as they are
+  between failures. So a failure that brings one forward by under a second gets the headline, though
+  its row may show the same time as `no failure`. The alternative is to compare the times as shown.
 
 ## Rules that must always hold
 1. Heat that leaves one zone through shared air arrives in another.
@@ -31,8 +19,22 @@
    temperature of the run.
 9. The headline is the soonest crossing of all, and it and the exit code agree with the racks'
    results.
+10. The report says that every rack is safe, and exits with 0, only if every rack is safe with
+    nothing failed as well as after each failure.
+11. With nothing failed, every running unit cools, and no standby gives any cooling, however short
+    its delay.
+12. The headline never blames a unit for a crossing that comes as soon with nothing failed.
 
 ## Other rules that a user would notice
+- Units cool a zone no further than its setpoint, which is its starting temperature unless the file
+  gives another.
+- A zone is warming when it gains more in the last step than rounding can explain, which is what its
+  shared air carries for two billionths of a degree.
+- A safe rack may warm later, within its limit. Its peak is that of the run.
+- Verdicts have no margin for the error of stepping.
+- Every standby starts on any failure. Its delay counts from the failure, and it never fails itself.
+- Each failure begins from the file's starting temperatures, even if the room wouldn't stay at them
+  with nothing failed.
 - A rack that's exactly at its limit hasn't overheated. One that starts over it overheats at once.
 - The report rounds times down to a second, and temperatures up to a hundredth of a degree.
 - After the racks that overheat come those still warming, those that may warm later, and the safe

@@ -1,7 +1,7 @@
 # ride-through
 
 Fails each running cooling unit in a server room in turn, and reports which racks overheat first,
-and how soon.
+and how soon. It also checks the room with nothing failed.
 
     stet build                                # writes tmp/main
     tmp/main examples/hall.room               # follows each failure for 4 hours
@@ -37,9 +37,20 @@ The first run prints:
 | `undecided: may warm later` | It isn't warming now, but it couldn't be shown to stay within its limit, as when a neighbor's heat is on its way. |
 | `safe` | It wasn't warming when the run ended, and would stay within its limit however long the run. It may still warm later, past the peak that's shown. |
 
-The exit code is 0 if every rack is safe, 1 if any overheats, 3 if none does but some are undecided,
-2 for a mistake in the file or the command line, and 4 if the report couldn't be written. If the
-reader closes the pipe early, as `head` may, it stops quietly with 141, like other commands.
+The room is also followed with nothing failed, from the same temperatures and for as long. Every
+running unit runs, and no standby starts. If every rack is safe in that run, as above, the report
+leaves it out. Otherwise it comes first, as the row `no failure` and the table `If nothing fails:`,
+and counts just as a failure does. If a rack overheats in it, the report's third line says so. It
+has the headline unless a failure brings a crossing sooner:
+
+    Worst case: gpu-1 overheats after 16m 40s, with nothing failed.
+    Each failure was followed for 30m 00s.
+    The room overheats even with nothing failed.
+
+The exit code is 0 if every rack is safe in every run, 1 if any overheats, 3 if none does but some
+are undecided, 2 for a mistake in the file or the command line, and 4 if the report couldn't be
+written. If the reader closes the pipe early, as `head` may, it stops quietly with 141, like other
+commands.
 
 ## The room file
 Each line describes one thing, in any order, and `#` begins a comment. Numbers need their units.
@@ -62,14 +73,21 @@ every rack is held against its limit at every step. A room of 100 zones, 100 uni
 takes about 10 seconds on four cores. The lightest zone sets the step for all of them, so one zone
 of bare air can make that two minutes.
 
+Verdicts have no margin for the error of stepping, so a rack that only grazes its limit may be
+judged either way. That error is roughly a hundredth of a degree. It's more where light zones share
+air across a wide gap in temperature, such as 0.04 degrees across a gap of 20.
+
 ## What's proved, and what's tested
 The proofs begin with the room as it was read, and are about the stepped simulation that
 src/physics.stet defines. For every room:
-- Every running unit is failed once, in the order of the file, and no standby is. Each failure is
-  followed for as long as `--for` asks, and each rack is held against its own zone and limit.
-- What's simulated is the room, less the failed unit: every zone's temperatures and mass, every
-  airflow, every other unit, and every rack's heat, once and in its own zone. A step is short enough
+- The room is run once with nothing failed. Then every running unit is failed once, in the order of
+  the file, and no standby is. Each run lasts as long as `--for` asks, and each rack is held against
+  its own zone and limit.
+- What's simulated is the room: every zone's temperatures and mass, every airflow, and every rack's
+  heat, once and in its own zone. After a failure, every other unit is there. A step is short enough
   to exchange no more than a hundredth of a zone's heat.
+- With nothing failed, each zone has the capacity of all its running units at every step, and none
+  from a standby.
 - Heat that leaves one zone through shared air arrives in another, exactly. In each step the room
   keeps all of its racks' heat, apart from what the units that have started can remove.
 - A standby unit gives no cooling before its delay has passed, and the failed unit gives none.
@@ -83,23 +101,25 @@ src/physics.stet defines. For every room:
 - A rack that gets the verdict "safe" is never over its limit, in a run of any length. The search
   behind this verdict is checked on every call, and the proof is that the check is enough. That the
   search succeeds in ordinary rooms is only tested.
-- Each failure's results have every rack once: those that overheat, soonest first, then the
+- Each run's results have every rack once: those that overheat, soonest first, then the
   undecided, then the safe.
-- The headline names a rack and a unit with the soonest crossing of all, and says that every rack is
-  safe exactly when that's so.
+- The headline names the rack with the soonest crossing of all, and the unit that failed, if any. It
+  names no unit if a rack crosses as soon with nothing failed. It says that every rack is safe
+  exactly when that's so, with nothing failed and after each failure.
 - The exit code is 0, 1 or 3 only once the whole report has been printed, and then it follows the
   verdicts as described above. (`--help` exits with 0 too.)
 
 These are only tested:
 - Reading the file and the command line, and the errors for them. Generated rooms are written out
-  and read back. The rule for too little mass is proved of each failure, but that the command
+  and read back. The rule for too little mass is proved of each run, but that the command
   refuses a well-formed room for nothing else is only tested.
 - How closely the steps follow continuous time: within 1% of an exact solution's time, and 0.06
   degrees of a separate simulation.
-- The report's tables, and the rounding and wording of every time and temperature, the headline's
+- The report's tables, when it shows the run with nothing failed, its warning that the room
+  overheats even then, and the rounding and wording of every time and temperature, the headline's
   too. Generated reports are read back and compared with the results.
 - The exit codes for a report that can't be written.
 
 The proofs cover runs that finish. Arithmetic is checked for overflow at run time, and is tested at
-the ends of each number's range. The proofs also take it from Stet's library that running the
-failures on several cores gives the same results as running them in turn.
+the ends of each number's range. The proofs also take it from Stet's library that doing the
+runs on several cores gives the same results as doing them in turn.
