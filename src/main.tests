@@ -362,6 +362,14 @@ test "crossings in the same second aren't a tie" with scenarios {
   })
 }
 
+test "a restart changes nothing in a file with no supply" with scenarios {
+  room = "{closet}\nunit other zone=closet capacity=5kW"
+  with_tool(() => {
+    expect run_command("- --for 20m", input: room.replace("capacity=", "restart=30s capacity="))
+      == run_command("- --for 20m", input: room)
+  })
+}
+
 const readme: [u8] = embed "../README.md"
 const hall: [u8] = embed "../examples/hall.room"
 

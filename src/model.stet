@@ -68,7 +68,7 @@ spec fn watts_in(racks: [Rack], zone: Int) -> Int {
 }
 
 spec fn running_watts(units: [Unit], zone: Int) -> Int {
-  units.sum(unit => if unit.zone == zone and unit.duty is :running {
+  units.sum(unit => if unit.zone == zone and unit.duty is :running(_) {
     unit.capacity.units
   } else {
     0
@@ -180,7 +180,7 @@ pub fn Model.for_trial(room: Room, failed: Size?) -> Model {
 
 // Only a failure starts the standbys.
 fn units_that_cool(units: [Unit], failed: Size?) -> List<Unit> {
-  stopped = failed else return units.filter(unit => unit.duty is :running)
+  stopped = failed else return units.filter(unit => unit.duty is :running(_))
   var survivors = copy units
   _ = survivors.remove(stopped)
   survivors
@@ -191,7 +191,7 @@ fn cooler_of(unit: Unit, steps_per_second: Size) -> Cooler {
   claim stands_for(result, unit, steps_per_second)
 
   first_step = match unit.duty {
-    :running => 0
+    :running(_) => 0
     :standby(delay) => (delay.units * steps_per_second).ceil_div(1000)
   }
 

@@ -119,8 +119,8 @@ test "the tables read back as the study" (zones: [SomeZone; 3], units: [SomeUnit
 // What happens to the racks with nothing failed, found another way: take out the standbys, and fail
 // an extra unit that never cooled anything.
 fn ordinary_day(room: Room, seconds: Int) -> List<Finding> {
-  var units: List<Unit> = [Unit { name: "idle", zone: 0, capacity: 0, duty: :running }]
-  units.append(room.units.filter(unit => unit.duty is :running))
+  var units: List<Unit> = [Unit { name: "idle", zone: 0, capacity: 0, duty: :running(0) }]
+  units.append(room.units.filter(unit => unit.duty is :running(_)))
   study.run_trials(Room { ..room, units }, seconds)[1].findings
 }
 
@@ -133,7 +133,7 @@ test "a room is called safe just when it is, with nothing failed and after each 
 
   // A large standby in each zone rides through most failures, whatever the running units can do.
   var room = room_of(zones, units)
-  room.units[0].duty = :running  // A file has to have one.
+  room.units[0].duty = :running(0)  // A file has to have one.
   for at in 0..3 {
     room.units.push(Unit { name: "spare", zone: at, capacity: 99, duty: :standby(Seconds(delay)) })
   }

@@ -52,7 +52,7 @@ pub fn parse(text: Str) -> Room {
     fail Mistake { line: none, message: "the room has no racks" }
   }
 
-  if not units.any(unit => unit.duty is :running) {
+  if not units.any(unit => unit.duty is :running(_)) {
     fail Mistake { line: none, message: "the room has no running unit to fail" }
   }
 
@@ -88,17 +88,16 @@ fn read_airflow(entry: Entry, index: ZoneIndex) -> Airflow {
 
 fn read_unit(entry: Entry, index: ZoneIndex) -> Unit {
   is_standby = entry.kind == "standby"
-  if is_standby {
-    entry.allow_only(["zone", "capacity", "delay"])
-  } else {
-    entry.allow_only(["zone", "capacity"])
-  }
-
+  entry.allow_only(["zone", "capacity", if is_standby { "delay" } else { "restart" }])
   Unit {
     name: entry.name(),
     zone: find_zone(entry, index, entry.text("zone")),
     capacity: entry.kilowatts("capacity"),
-    duty: if is_standby { Duty.standby(entry.seconds("delay")) } else { Duty.running },
+    duty: if is_standby {
+      Duty.standby(entry.seconds("delay"))
+    } else {
+      Duty.running(if entry.has("restart") { entry.seconds("restart") } else { 0 })
+    },
   }
 }
 

@@ -19,7 +19,7 @@ test "reads every kind of line" {
     ],
     airflows: [Airflow { from: 0, to: 1, flow: 0.472 }],
     units: [
-      Unit { name: "crac-1", zone: 1, capacity: 60, duty: :running },
+      Unit { name: "crac-1", zone: 1, capacity: 60, duty: :running(0) },
       Unit { name: "crac-2", zone: 0, capacity: 40, duty: :standby(90) },
     ],
     racks: [Rack { name: "a1", zone: 0, heat: 12.5, limit: 27 }],
@@ -63,11 +63,11 @@ test "reads back any room that's written, wherever its zones' lines are" (
   }
 
   var units = List<Unit>()
-  for at, unit in any_units + [AnyUnit { zone: 0, capacity: 1, duty: :running }] {
+  for at, unit in any_units + [AnyUnit { zone: 0, capacity: 1, duty: :running(0) }] {
     units.push(Unit { name: "u{at}", zone: unit.zone, capacity: unit.capacity, duty: unit.duty })
     fields = "u{at} zone=z{unit.zone} capacity={unit.capacity}kW"
     other_lines += match unit.duty {
-      :running => "unit {fields}\n"
+      :running(restart) => "unit {fields} restart={restart}s\n"
       :standby(delay) => "standby {fields} delay={delay}s\n"
     }
   }
@@ -132,6 +132,8 @@ test "refuses a line of the wrong shape" {
   expect refusal("rack b zone=west heat=1kW limit=27C count=9") == "rack has no field count="
   expect refusal("standby s zone=west capacity=1kW delay=5s setpoint=9C")
     == "standby has no field setpoint="
+  expect refusal("standby s zone=west capacity=1kW delay=5s restart=0s")
+    == "standby has no field restart="
   expect refusal("zone z start=1C start=2C") == "start= is given twice"
   expect refusal("zone \u{1b}[2J start=1C mass=1kJ/K") == "the line has a control character"
 }
@@ -165,6 +167,7 @@ test "refuses a number that's out of range" {
   expect refusal("unit u zone=west capacity=-1kW") == "capacity= must be 0kW to 1000000kW"
   expect refusal("air west east flow=-1m3/s") == "flow= must be 0m3/s to 100000m3/s"
   expect refusal("standby s zone=west capacity=1kW delay=-1s") == "delay= must be 0s to 1000000s"
+  expect refusal("unit u zone=west capacity=1kW restart=-1s") == "restart= must be 0s to 1000000s"
 }
 
 test "refuses a room with nothing to study" {

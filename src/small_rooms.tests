@@ -41,7 +41,11 @@ pub fn room_of(some_zones: [SomeZone], some_units: [SomeUnit]) -> Room {
       name: "unit-{at}",
       zone: unit.zone,
       capacity: Kilowatts(3 * unit.capacity),
-      duty: if unit.delay is some(delay) { Duty.standby(Seconds(4 * delay)) } else { Duty.running },
+      duty: if unit.delay is some(delay) {
+        Duty.standby(Seconds(4 * delay))
+      } else {
+        Duty.running(0)
+      },
     })
   }
 

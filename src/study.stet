@@ -72,7 +72,7 @@ pub fn run_trials(room: Room, seconds: Int) -> List<Trial> {
   // Then each running unit is failed once, in the order of the file, and no standby is.
   claim if succeeds {
     result[1..].map(trial => if trial.failed is some(unit) { Int(unit) } else { -1 })
-      == range_list(0, room.units.size).filter(at => room.units[at].duty is :running)
+      == range_list(0, room.units.size).filter(at => room.units[at].duty is :running(_))
   }
 
   claim if succeeds {
@@ -90,9 +90,9 @@ pub fn run_trials(room: Room, seconds: Int) -> List<Trial> {
   var to_fail: List<Size?> = [none]
   for at, unit in room.units {
     invariant to_fail[1..].map(failed => if failed is some(position) { Int(position) } else { -1 })
-      == range_list(0, at).filter(i => room.units[i].duty is :running)
+      == range_list(0, at).filter(i => room.units[i].duty is :running(_))
 
-    if unit.duty is :running { to_fail.push(at) }
+    if unit.duty is :running(_) { to_fail.push(at) }
   }
 
   cores.map(to_fail, failed => Trial { failed, findings: run_trial(room, failed, seconds) })

@@ -173,5 +173,5 @@ test "no room that a file can describe overflows" (any_zones: [AnyZone; 3], limi
     return
   }
 
-  expect trials.size == 1 + units.count(unit => unit.duty is :running)
+  expect trials.size == 1 + units.count(unit => unit.duty is :running(_))
 }
