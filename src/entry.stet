@@ -58,6 +58,11 @@ pub fn Entry.two_names(self) -> (Str, Str) {
   (first, second)
 }
 
+pub fn Entry.name_and_others(self) -> (Str, [Text]) {
+  name = @names.first() else fail @mistake("{@kind} needs a name")
+  (name, @names[1..])
+}
+
 pub fn Entry.has(self, key: Str) -> Bool { @fields.has(key) }
 
 pub fn Entry.text(self, key: Str) -> Str {

@@ -408,6 +408,23 @@ test "bad input exits with 2, and says where" with scenarios {
   })
 }
 
+test "a mistake in a supply exits with 2, and says where" with scenarios {
+  room = """
+    zone hall start=22C mass=2000kJ/K
+    unit crac-1 zone=hall capacity=60kW
+    standby crac-2 zone=hall capacity=60kW delay=45s
+    supply feed-a crac-1 crac-9
+    rack gpu-1 zone=hall heat=50kW limit=27C
+    """
+  with_tool(() => {
+    write_file("hall.room", room)
+    expect run_command("hall.room") == refused("hall.room:4: there's no unit named crac-9")
+    write_file("hall.room", room.replace("crac-1 crac-9", "crac-2 outage=30s"))
+    expect run_command("hall.room")
+      == refused("hall.room:4: supply feed-a names only standbys, and needs a running unit")
+  })
+}
+
 test "a closed pipe ends it with 141, even for a safe room" with scenarios {
   with_tool(() => {
     write_file("safe.room", "{closet}\nunit other zone=closet capacity=20kW")

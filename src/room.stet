@@ -25,8 +25,18 @@ pub type Duty = running(restart: Seconds) | standby(delay: Seconds)
 pub data Unit { name: Text, zone: Size, capacity: Kilowatts, duty: Duty }
 pub data Rack { name: Text, zone: Size, heat: Kilowatts, limit: Celsius }
 
-// The other parts name a zone by its position in `zones`.
-pub data Room { zones: List<Zone>, airflows: List<Airflow>, units: List<Unit>, racks: List<Rack> }
+// A feed or a loop that all of `units` need. If it has no outage, it never comes back.
+pub data Supply { name: Text, units: List<Size>, outage: Seconds? }
+
+// The other parts name a zone by its position in `zones`, and a unit by its position in `units`.
+pub data Room {
+  zones: List<Zone>,
+  airflows: List<Airflow>,
+  units: List<Unit>,
+  supplies: List<Supply>,
+  racks: List<Rack>,
+}
   where airflows.all(airflow => airflow.from < zones.size and airflow.to < zones.size),
     units.all(unit => unit.zone < zones.size),
+    supplies.all(supply => supply.units.all(unit => unit < units.size)),
     racks.all(rack => rack.zone < zones.size)

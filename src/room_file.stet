@@ -1,9 +1,10 @@
 // Reads a room file. README.md describes the format.
 import ./entry { Entry, Mistake }
-import ./room { Airflow, Duty, Rack, Room, Unit, Zone }
+import ./room { Airflow, Duty, Rack, Room, Supply, Unit, Zone }
 
-// Each zone's position in the room, by its name.
+// Each zone's or unit's position in the room, by its name.
 type ZoneIndex = Map<Text, Size>
+type UnitIndex = Map<Text, Size>
 
 pub fn parse(text: Str) -> Room {
   var entries = List<Entry>()
@@ -28,7 +29,7 @@ pub fn parse(text: Str) -> Room {
   var seen = Set<Text>()
   for entry in entries {
     match entry.kind {
-      "zone" => {}
+      "zone" | "supply" => {}
       "air" => {
         airflow = read_airflow(entry, index)
         pair = "{zones[airflow.from].name} and {zones[airflow.to].name}"
@@ -43,8 +44,19 @@ pub fn parse(text: Str) -> Room {
         racks.push(read_rack(entry, index))
         add_once(edit seen, entry, "a rack named {entry.name()}")
       }
-      else => fail entry.mistake("expected zone, air, unit, standby or rack, not {entry.kind}")
+      else =>
+        fail entry.mistake("expected zone, air, unit, standby, supply or rack, not {entry.kind}")
     }
+  }
+
+  // Supplies are read last, so that one can name a unit that's further down.
+  var supplies = List<Supply>(), unit_index = UnitIndex()
+  for at, unit in units { unit_index[unit.name] = at }
+  for entry in entries {
+    if entry.kind != "supply" { continue }
+    supply = read_supply(entry, units, unit_index)
+    add_once(edit seen, entry, "a supply named {supply.name}")
+    supplies.push(supply)
   }
 
   // An empty study would look like a clean bill of health.
@@ -56,7 +68,7 @@ pub fn parse(text: Str) -> Room {
     fail Mistake { line: none, message: "the room has no running unit to fail" }
   }
 
-  Room { zones, airflows, units, racks }
+  Room { zones, airflows, units, supplies, racks }
 }
 
 fn add_once(edit seen: Set<Text>, entry: Entry, description: Str) {
@@ -99,6 +111,26 @@ fn read_unit(entry: Entry, index: ZoneIndex) -> Unit {
       Duty.running(if entry.has("restart") { entry.seconds("restart") } else { 0 })
     },
   }
+}
+
+fn read_supply(entry: Entry, units: [Unit], index: UnitIndex) -> Supply {
+  entry.allow_only(["outage"])
+  (name, unit_names) = entry.name_and_others()
+  outage = if entry.has("outage") { entry.seconds("outage") } else { none }
+  if unit_names.is_empty() { return Supply { name, units: index.values(), outage } }
+
+  var fed = Set<Size>()
+  for unit_name in unit_names {
+    unit = index.get(unit_name) else fail entry.mistake("there's no unit named {unit_name}")
+    if fed.has(unit) { fail entry.mistake("{unit_name} is named twice") }
+    fed.add(unit)
+  }
+
+  if fed.all(unit => units[unit].duty is :standby(_)) {
+    fail entry.mistake("supply {name} names only standbys, and needs a running unit")
+  }
+
+  Supply { name, units: fed.keys(), outage }
 }
 
 fn read_rack(entry: Entry, index: ZoneIndex) -> Rack {

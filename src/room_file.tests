@@ -1,7 +1,8 @@
-import ./room { Celsius, CubicMetersPerSecond, KilojoulesPerDegree, Kilowatts }
+import ./room { Celsius, CubicMetersPerSecond, KilojoulesPerDegree, Kilowatts, Seconds }
 
 const sample = """
-  # A line may name a zone that's further down.
+  # A line may name a zone or a unit that's further down.
+  supply feed-a crac-2 crac-1 outage=30.5s
   rack a1 zone=west heat=12.5kW limit=27C
   zone west start=22C mass=3000kJ/K
   zone east mass=900.5kJ/K setpoint=18C start=-1.25C  # Fields come in any order.
@@ -22,8 +23,19 @@ test "reads every kind of line" {
       Unit { name: "crac-1", zone: 1, capacity: 60, duty: :running(0) },
       Unit { name: "crac-2", zone: 0, capacity: 40, duty: :standby(90) },
     ],
+    supplies: [Supply { name: "feed-a", units: [1, 0], outage: 30.5 }],
     racks: [Rack { name: "a1", zone: 0, heat: 12.5, limit: 27 }],
   }
+}
+
+test "a supply that names no units feeds every one, standbys too" {
+  expect parse("supply mains\n{sample}").supplies[0]
+    == Supply { name: "mains", units: [0, 1], outage: none }
+}
+
+test "a supply may share a unit's name, and its units with another supply" {
+  expect parse("{sample}\nsupply crac-1 outage=0s crac-1").supplies[1]
+    == Supply { name: "crac-1", units: [0], outage: 0 }
 }
 
 // These come from the whole of each number's range.
@@ -37,11 +49,13 @@ data AnyZone {
 }
 
 data AnyUnit { zone: Place, capacity: Kilowatts, duty: Duty }
+data AnySupply { feeds: [Bool; 4], outage: Seconds? }
 data AnyRack { zone: Place, heat: Kilowatts, limit: Celsius }
 
 test "reads back any room that's written, wherever its zones' lines are" (
   any_zones: [AnyZone; 3],
   any_units: List<AnyUnit>,
+  any_supplies: List<AnySupply>,
   any_racks: [AnyRack; 4],
   are_zones_last: Bool,
 ) {
@@ -72,6 +86,17 @@ test "reads back any room that's written, wherever its zones' lines are" (
     }
   }
 
+  // Each supply also feeds the last unit, which is a running one.
+  var supplies = List<Supply>()
+  for at, supply in any_supplies {
+    fed = List
+      .filled_by(units.size, unit => Size(unit))
+      .filter(unit => supply.feeds[unit % 4] or unit == any_units.size)
+    supplies.push(Supply { name: "s{at}", units: fed, outage: supply.outage })
+    outage = if supply.outage is some(given) { " outage={given}s" } else { "" }
+    other_lines += "supply s{at} {fed.map(unit => "u{unit}").join(" ")}{outage}\n"
+  }
+
   var racks = List<Rack>()
   for at, rack in any_racks {
     racks.push(Rack { name: "r{at}", zone: rack.zone, heat: rack.heat, limit: rack.limit })
@@ -79,7 +104,7 @@ test "reads back any room that's written, wherever its zones' lines are" (
   }
 
   text = if are_zones_last { other_lines + zone_lines } else { zone_lines + other_lines }
-  expect parse(text) == Room { zones, airflows, units, racks }
+  expect parse(text) == Room { zones, airflows, units, supplies, racks }
 }
 
 test "reads a file with a byte-order mark, CR LF and tabs" {
@@ -113,7 +138,7 @@ test "however a line ends, the file is read whole or refused at that line" {
 // Returns the complaint about one more line after the sample.
 fn refusal(line: Str) -> Text {
   _ = parse("{sample}\n{line}") catch mistake {
-    expect mistake.line == 9
+    expect mistake.line == 10
     return mistake.message
   }
 
@@ -121,7 +146,7 @@ fn refusal(line: Str) -> Text {
 }
 
 test "refuses a line of the wrong shape" {
-  expect refusal("fan f") == "expected zone, air, unit, standby or rack, not fan"
+  expect refusal("fan f") == "expected zone, air, unit, standby, supply or rack, not fan"
   expect refusal("rack b 1 zone=west") == "rack needs one name, with no spaces"
   expect refusal("air west flow=1m3/s") == "air needs the names of two zones"
   expect refusal("rack b zone=west heat=1kW") == "rack needs limit="
@@ -155,6 +180,20 @@ test "refuses a name that's unknown or used twice" {
   expect refusal("air west west flow=1m3/s") == "a zone can't share air with itself"
 }
 
+test "refuses a mistake in a supply" {
+  expect refusal(each("supply", "supply outage=30s")) == "supply needs a name"
+  expect refusal("supply feed-a crac-1") == "there's already a supply named feed-a"
+  expect refusal("supply feed-b crac-1 crac-9") == "there's no unit named crac-9"
+  expect refusal("supply feed-b feed-a") == "there's no unit named feed-a"
+  expect refusal("supply feed-b crac-1 crac-2 crac-1") == "crac-1 is named twice"
+  expect refusal("supply feed-b crac-2")
+    == "supply feed-b names only standbys, and needs a running unit"
+  expect refusal("supply feed-b restart=5s") == "supply has no field restart="
+  expect refusal("supply feed-b outage=1000000.001s") == "outage= must be 0s to 1000000s"
+  expect refusal("supply feed-b outage=5m")
+    == "outage= needs a number of up to 3 decimal places, followed by s"
+}
+
 test "refuses a number that's malformed, or in another unit" {
   heat = each("5", "5W", "kW", "nankW", "1.0001kW", "1,5kW", "99999999999999999999kW")
   expect refusal("rack b zone=west heat={heat} limit=27C")
@@ -172,7 +211,7 @@ test "refuses a number that's out of range" {
 
 test "refuses a room with nothing to study" {
   expect parse("") fails Mistake { line: none, message: "the room has no racks" }
-  expect parse(sample.replace("unit crac-1", "# ")) fails Mistake {
+  expect parse(sample.replace("unit crac-1", "# ").replace("supply", "#")) fails Mistake {
     line: none,
     message: "the room has no running unit to fail",
   }

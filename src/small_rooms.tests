@@ -49,5 +49,5 @@ pub fn room_of(some_zones: [SomeZone], some_units: [SomeUnit]) -> Room {
     })
   }
 
-  Room { zones, airflows, units, racks }
+  Room { zones, airflows, units, supplies: [], racks }
 }

@@ -163,7 +163,7 @@ test "no room that a file can describe overflows" (any_zones: [AnyZone; 3], limi
     racks.push(Rack { name: "", zone: at, heat: zone.heat, limit })
   }
 
-  room = Room { zones, airflows, units, racks }
+  room = Room { zones, airflows, units, supplies: [], racks }
   trials = run_trials(room, 2) catch model.TooLittleMass(_) {
     // Each zone has its own airflow, and that of the zone before it.
     expect [0, 1, 2].any(at => {
