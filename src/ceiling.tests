@@ -3,7 +3,7 @@ import ./room_file
 
 // Fails the first unit, and returns the ceilings that can be found at once.
 fn ceilings_of(text: Str) -> List<Temperature?> {
-  failed = Model.for_trial(room_file.parse(text), 0)
+  failed = Model.for_trial(room_file.parse(text), :unit(0))
   find(failed, 0, failed.zones.map(zone => zone.start * zone.mass), 10_000)
 }
 

@@ -57,7 +57,8 @@ fn main() -> u8 {
   // No room is signed off unless every rack was safe with nothing failed.
   claim every study.run_trials(_, _) returned found {
     result != 0 or any trial in found {
-      trial.failed is none and every finding in trial.findings { finding.outcome.verdict is :safe }
+      trial.failed is :nothing
+        and every finding in trial.findings { finding.outcome.verdict is :safe }
     }
   }
 

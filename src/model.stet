@@ -49,6 +49,16 @@ pub data Model {
   where links.all(link => link.from < zones.size and link.to < zones.size),
     coolers.all(cooler => cooler.zone < zones.size)
 
+// What fails in one run of the room, by its position there.
+pub type Failed = nothing | unit(Size)
+
+pub fn Failed.is_in(self, room: Room) -> Bool {
+  match self {
+    :nothing => true
+    :unit(at) => at < room.units.size
+  }
+}
+
 // The zone would follow its neighbors within a tenth of a second, which not even bare air does.
 pub data TooLittleMass { zone: Text }
 
@@ -109,20 +119,19 @@ pub spec fn has_too_little_mass(room: Room) -> Bool {
   }
 }
 
-// Builds the model of `room` after the unit at position `failed` has stopped, or with nothing
-// failed if that's none.
-pub fn Model.for_trial(room: Room, failed: Size?) -> Model {
-  require if failed is some(stopped) { stopped < room.units.size }
+// Builds the model of `room` from the moment that `failed` stops.
+pub fn Model.for_trial(room: Room, failed: Failed) -> Model {
+  require failed.is_in(room)
 
   // Every unit but the failed one is there, once, and none starts before its delay has passed.
-  claim if succeeds and failed is some(stopped) {
+  claim if succeeds and failed is :unit(stopped) {
     result.coolers.size == room.units.size - 1 and every at, unit in room.units.without(stopped) {
       stands_for(result.coolers[at], unit, result.steps_per_second)
     }
   }
 
   // With nothing failed, a zone has its running units' capacity at every step, and no standby's.
-  claim if succeeds and failed is none {
+  claim if succeeds and failed is :nothing {
     every zone in 0..room.zones.size {
       every step: Size {
         physics.capacity(result.coolers, step, zone)
@@ -179,8 +188,8 @@ pub fn Model.for_trial(room: Room, failed: Size?) -> Model {
 }
 
 // Only a failure starts the standbys.
-fn units_that_cool(units: [Unit], failed: Size?) -> List<Unit> {
-  stopped = failed else return units.filter(unit => unit.duty is :running(_))
+fn units_that_cool(units: [Unit], failed: Failed) -> List<Unit> {
+  :unit(stopped) = failed else return units.filter(unit => unit.duty is :running(_))
   var survivors = copy units
   _ = survivors.remove(stopped)
   survivors

@@ -18,7 +18,7 @@ test "converts a room, and leaves out the failed unit" {
     standby spare zone=west capacity=7kW delay=90s
     """)
 
-  expect Model.for_trial(room, 0) == Model {
+  expect Model.for_trial(room, :unit(0)) == Model {
     steps_per_second: 10,
     zones: [
       Zone {
@@ -43,7 +43,7 @@ test "with nothing failed, every running unit cools, and no standby does" {
     unit second zone=west capacity=5kW
     """)
 
-  expect Model.for_trial(room, none).coolers == [
+  expect Model.for_trial(room, :nothing).coolers == [
     Cooler { zone: 0, capacity: 60 * kilowatt, first_step: 0 },
     Cooler { zone: 0, capacity: 5 * kilowatt, first_step: 0 },
   ]
@@ -51,12 +51,12 @@ test "with nothing failed, every running unit cools, and no standby does" {
 
 test "a delay that ends inside a step waits for the next one" {
   room = room_with("standby spare zone=west capacity=7kW delay=1.001s")
-  expect Model.for_trial(room, 0).coolers[0].first_step == 11
+  expect Model.for_trial(room, :unit(0)).coolers[0].first_step == 11
 }
 
 fn model_with_duct(mass: Str) -> Model {
   room = room_with("zone duct start=22C mass={mass}kJ/K\nair west duct flow=10m3/s")
-  Model.for_trial(room, 0)
+  Model.for_trial(room, :unit(0))
 }
 
 test "a light zone in a strong airflow gets shorter steps, up to a point" {

@@ -1,6 +1,6 @@
 // Words a study for the engineer: a headline, a line for each trial, and then its racks.
 import unicode
-import ./model { Temperature, degree }
+import ./model { Failed, Temperature, degree }
 import ./room { Room }
 import ./study { Trial }
 import ./verdict { Verdict }
@@ -30,20 +30,20 @@ fn is_all_safe(trial: Trial) -> Bool {
 }
 
 // A room that's safe with nothing failed is what the reader expects, so that goes unsaid.
-fn is_shown(trial: Trial) -> Bool { trial.failed is not none or not is_all_safe(trial) }
+fn is_shown(trial: Trial) -> Bool { trial.failed is not :nothing or not is_all_safe(trial) }
 
 pub fn render(room: Room, trials: [Trial], duration: Duration) -> Text {
   claim result.starts_with(headline(room, trials))
 
   var report = "{headline(room, trials)}\nEach failure was followed for {time_text(duration)}.\n"
-  if trials.any(trial => trial.failed is none and first_overheating(trial) is not none) {
+  if trials.any(trial => trial.failed is :nothing and first_overheating(trial) is not none) {
     report += "The room overheats even with nothing failed.\n"
   }
 
   report += "\n{summary(room, trials)}"
   for trial in trials {
     if not is_shown(trial) { continue }
-    failed = if trial.failed is some(unit) { room.units[unit].name } else { "nothing" }
+    failed = if trial.failed is :unit(unit) { room.units[unit].name } else { "nothing" }
     report += "\nIf {failed} fails:\n{rack_table(room, trial)}"
   }
 
@@ -55,7 +55,7 @@ pub fn render(room: Room, trials: [Trial], duration: Duration) -> Text {
   report
 }
 
-data Overheating { failed: Size?, rack: Size, time: Duration }
+data Overheating { failed: Failed, rack: Size, time: Duration }
 
 // Whether `found` is one of the trial's crossings, with its own failed unit, rack and time.
 spec fn happens_in(found: Overheating, trial: Trial) -> Bool {
@@ -92,27 +92,27 @@ fn worst_case(trials: [Trial]) -> Overheating? {
   claim every trial in trials { has_nothing_sooner(trial, result) }
 
   // No unit is blamed if a rack overheats as soon with nothing failed.
-  claim if result is some(worst) and worst.failed is not none {
+  claim if result is some(worst) and worst.failed is not :nothing {
     every trial in trials {
       every finding in trial.findings {
-        if trial.failed is none and finding.outcome.verdict is :overheats(crossing) {
+        if trial.failed is :nothing and finding.outcome.verdict is :overheats(crossing) {
           worst.time < crossing.time
         }
       }
     }
   }
 
-  trials.filter_map(first_overheating).min_by(first => (first.time, first.failed is not none))
+  trials.filter_map(first_overheating).min_by(first => (first.time, first.failed is not :nothing))
 }
 
 fn headline(room: Room, trials: [Trial]) -> Text {
-  claim if worst_case(trials) is some(worst) and worst.failed is some(unit) {
+  claim if worst_case(trials) is some(worst) and worst.failed is :unit(unit) {
     result
       == "Worst case: {room.racks[worst.rack].name} overheats {time_text(worst.time)} "
         + "after {room.units[unit].name} fails."
   }
 
-  claim if worst_case(trials) is some(worst) and worst.failed is none {
+  claim if worst_case(trials) is some(worst) and worst.failed is :nothing {
     result
       == "Worst case: {room.racks[worst.rack].name} overheats after {time_text(worst.time)}, "
         + "with nothing failed."
@@ -126,8 +126,8 @@ fn headline(room: Room, trials: [Trial]) -> Text {
     rack = room.racks[worst.rack].name
     time = time_text(worst.time)
     match worst.failed {
-      some(unit) => "Worst case: {rack} overheats {time} after {room.units[unit].name} fails."
-      none => "Worst case: {rack} overheats after {time}, with nothing failed."
+      :unit(unit) => "Worst case: {rack} overheats {time} after {room.units[unit].name} fails."
+      :nothing => "Worst case: {rack} overheats after {time}, with nothing failed."
     }
   } else if conclusion(trials) is :all_safe {
     "Every rack is safe, whichever unit fails."
@@ -148,7 +148,7 @@ fn summary(room: Room, trials: [Trial]) -> Text {
     if not is_shown(trial) { continue }
     first = first_overheating(trial)
     rows.push([
-      if trial.failed is some(unit) { room.units[unit].name } else { "no failure" },
+      if trial.failed is :unit(unit) { room.units[unit].name } else { "no failure" },
       if first is some(found) { room.racks[found.rack].name } else { "-" },
       if first is some(found) { time_text(found.time) } else { "-" },
       "{trial.findings.count(finding => finding.outcome.verdict is :overheats(_))}",

@@ -104,7 +104,7 @@ test "the tables read back as the study" (zones: [SomeZone; 3], units: [SomeUnit
   shown = trials[if verdicts == [:safe, :safe, :safe] { 1 } else { 0 }..]
   expect sections[1].size == 1 + shown.size
   for at, trial in shown {
-    unit = trial.failed.map(failed => room.units[failed].name)
+    unit = if trial.failed is :unit(failed) { room.units[failed].name } else { none }
     lines = sections[2 + at]
     expect lines[0] == "If {unit else "nothing"} fails:" and lines.size == 2 + room.racks.size
     for row, finding in trial.findings { check_rack_line(lines[2 + row], room, finding) }

@@ -4,7 +4,7 @@ import ./room_file
 // Fails the room's first unit.
 fn run_room(text: Str, seconds: Int) -> (Model, Run) {
   room = room_file.parse(text)
-  failed = Model.for_trial(room, 0)
+  failed = Model.for_trial(room, :unit(0))
   inlets = room.racks.map(rack => Inlet { zone: rack.zone, limit: temperature_of(rack.limit) })
   run = simulate(failed, inlets, seconds * failed.steps_per_second)
   (failed, run)

@@ -1,7 +1,7 @@
 // Follows the room with nothing failed, and then with each running unit failed in turn, and puts
 // the racks in the order they overheat.
 import cores
-import ./model { Inlet, Model, temperature_of }
+import ./model { Failed, Inlet, Model, temperature_of }
 import ./physics
 import ./room { Rack, Room }
 import ./verdict { Outcome, Verdict }
@@ -9,8 +9,8 @@ import ./verdict { Outcome, Verdict }
 // `rack` is a position in the room.
 pub data Finding { rack: Size, outcome: Outcome }
 
-// One run of the room. `failed` is a unit's position in it, or none if nothing fails.
-pub type Trial { pub readonly failed: Size?, pub readonly findings: List<Finding> }
+// One run of the room.
+pub type Trial { pub readonly failed: Failed, pub readonly findings: List<Finding> }
   claim is_worst_first(@findings)
 
 // Racks that overheat come first, soonest at the top, and the safe ones come last. Racks that tie
@@ -67,17 +67,17 @@ spec fn are_findings_of(findings: [Finding], racks: [Rack], model: Model, second
 
 pub fn run_trials(room: Room, seconds: Int) -> List<Trial> {
   // Nothing fails in the first trial.
-  claim if succeeds { result.size > 0 and result[0].failed is none }
+  claim if succeeds { result.size > 0 and result[0].failed is :nothing }
 
   // Then each running unit is failed once, in the order of the file, and no standby is.
   claim if succeeds {
-    result[1..].map(trial => if trial.failed is some(unit) { Int(unit) } else { -1 })
+    result[1..].map(trial => if trial.failed is :unit(unit) { Int(unit) } else { -1 })
       == range_list(0, room.units.size).filter(at => room.units[at].duty is :running(_))
   }
 
   claim if succeeds {
     every trial in result {
-      (if trial.failed is some(unit) { unit < room.units.size })
+      trial.failed.is_in(room)
         and are_findings_of(
           trial.findings,
           room.racks,
@@ -87,19 +87,19 @@ pub fn run_trials(room: Room, seconds: Int) -> List<Trial> {
     }
   }
 
-  var to_fail: List<Size?> = [none]
+  var to_fail: List<Failed> = [:nothing]
   for at, unit in room.units {
-    invariant to_fail[1..].map(failed => if failed is some(position) { Int(position) } else { -1 })
+    invariant to_fail[1..].map(failed => if failed is :unit(position) { Int(position) } else { -1 })
       == range_list(0, at).filter(i => room.units[i].duty is :running(_))
 
-    if unit.duty is :running(_) { to_fail.push(at) }
+    if unit.duty is :running(_) { to_fail.push(:unit(at)) }
   }
 
   cores.map(to_fail, failed => Trial { failed, findings: run_trial(room, failed, seconds) })
 }
 
-fn run_trial(room: Room, failed: Size?, seconds: Int) -> List<Finding> {
-  require if failed is some(unit) { unit < room.units.size }
+fn run_trial(room: Room, failed: Failed, seconds: Int) -> List<Finding> {
+  require failed.is_in(room)
   claim if succeeds {
     are_findings_of(result, room.racks, Model.for_trial(room, failed), seconds)
   }

@@ -19,7 +19,7 @@ test "each running unit fails alone, and racks come in the order they overheat" 
     """)
 
   trials = run_trials(room, 600)
-  expect trials.map(trial => trial.failed) == [none, 0, 2]
+  expect trials.map(trial => trial.failed) == [:nothing, :unit(0), :unit(2)]
   expect trials[1].findings.map(finding => (finding.rack, finding.outcome.verdict)) == [
     (4, :overheats(Crossing { step: 1201, time: 120s })),
     (2, :overheats(Crossing { step: 3001, time: 300s })),
@@ -42,7 +42,7 @@ test "a rack that starts over its limit comes before one that starts at it" {
 
 // The spec's words in plain floats, with a step of its own. Returns the zones' temperatures at each
 // hundredth of a second.
-fn plain_history(room: Room, failed: Size?, seconds: Int) -> List<List<F64>> {
+fn plain_history(room: Room, failed: Failed, seconds: Int) -> List<List<F64>> {
   var now = room.zones.map(zone => F64(zone.start))
   var history: List<List<F64>> = [now]
   for tick in 0..seconds * 100 {
@@ -55,8 +55,8 @@ fn plain_history(room: Room, failed: Size?, seconds: Int) -> List<List<F64>> {
 
     for at, unit in room.units {
       is_waiting =
-        unit.duty is :standby(delay) and (failed is none or F64(tick) / 100.0 < F64(delay))
-      if failed != some(at) and not is_waiting { cooling[unit.zone] += F64(unit.capacity) }
+        unit.duty is :standby(delay) and (failed is :nothing or F64(tick) / 100.0 < F64(delay))
+      if failed != :unit(at) and not is_waiting { cooling[unit.zone] += F64(unit.capacity) }
     }
 
     for at, zone in room.zones {
