@@ -1,10 +1,10 @@
-// A room with one unit failed, or none, in the simulation's own units.
+// A room with one unit or supply failed, or nothing, in the simulation's own units.
 //
 // They're whole numbers, so that heat can be moved without losing any. Temperatures are in
 // billionths of a degree, and power is in picowatts. Heat is in picowatts times steps, so one step
 // adds a zone's net power to its heat, with nothing to multiply or round.
 import ./physics
-import ./room { Airflow, Celsius, Kilowatts, Rack, Room, Unit }
+import ./room { Airflow, Celsius, Kilowatts, Rack, Room, Thousandths, Unit }
 
 part proofs/model
 
@@ -50,12 +50,13 @@ pub data Model {
     coolers.all(cooler => cooler.zone < zones.size)
 
 // What fails in one run of the room, by its position there.
-pub type Failed = nothing | unit(Size)
+pub type Failed = nothing | unit(Size) | supply(Size)
 
 pub fn Failed.is_in(self, room: Room) -> Bool {
   match self {
     :nothing => true
     :unit(at) => at < room.units.size
+    :supply(at) => at < room.supplies.size
   }
 }
 
@@ -183,28 +184,32 @@ pub fn Model.for_trial(room: Room, failed: Failed) -> Model {
 
   proof each_rack_is_in_one_zone(room, zones, steps_per_second)
 
-  coolers = units_that_cool(room.units, failed).map(unit => cooler_of(unit, steps_per_second))
-  Model { steps_per_second, zones, links, coolers }
+  Model { steps_per_second, zones, links, coolers: coolers_of(room, failed, steps_per_second) }
 }
 
-// Only a failure starts the standbys.
-fn units_that_cool(units: [Unit], failed: Failed) -> List<Unit> {
-  :unit(stopped) = failed else return units.filter(unit => unit.duty is :running(_))
-  var survivors = copy units
-  _ = survivors.remove(stopped)
-  survivors
-}
+fn coolers_of(room: Room, failed: Failed, steps_per_second: Size) -> List<Cooler> {
+  var coolers = List<Cooler>()
+  for at, unit in room.units {
+    wait = seconds_without_cooling(room, failed, at) else continue
 
-// A delay that ends partway through a step is rounded up, so that a unit never starts early.
-fn cooler_of(unit: Unit, steps_per_second: Size) -> Cooler {
-  claim stands_for(result, unit, steps_per_second)
-
-  first_step = match unit.duty {
-    :running(_) => 0
-    :standby(delay) => (delay.units * steps_per_second).ceil_div(1000)
+    // A wait that ends partway through a step is rounded up, so that a unit never starts early.
+    first_step = (wait.units * steps_per_second).ceil_div(1000)
+    coolers.push(Cooler { zone: unit.zone, capacity: power_of(unit.capacity), first_step })
   }
 
-  Cooler { zone: unit.zone, capacity: power_of(unit.capacity), first_step }
+  coolers
+}
+
+// How long the unit at position `at` waits before it cools, or none if it never does.
+fn seconds_without_cooling(room: Room, failed: Failed, at: Size) -> Thousandths? {
+  match (failed, room.units[at].duty) {
+    (:nothing, :standby(_)) => none  // Only a failure starts the standbys.
+    (:unit(stopped), _) if stopped == at => none
+    (:supply(cut), :running(wait) | :standby(wait)) if room.supplies[cut].units.has(at) =>
+      (try room.supplies[cut].outage) + wait
+    (_, :standby(delay)) => delay
+    (_, :running(_)) => 0
+  }
 }
 
 // The result is a multiple of 10, so that a delay in tenths of a second ends exactly on a step.

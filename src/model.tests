@@ -54,6 +54,41 @@ test "a delay that ends inside a step waits for the next one" {
   expect Model.for_trial(room, :unit(0)).coolers[0].first_step == 11
 }
 
+// Fails the supply on this line, and returns the capacity in kW and first step of each unit left.
+fn starts_after(supply: Str) -> List<(i128, Int)> {
+  room = room_with("""
+    unit slow zone=west capacity=5kW restart=20.01s
+    standby spare zone=west capacity=7kW delay=90s
+    supply other first slow spare outage=999s
+    {supply}
+    """)
+  Model.for_trial(room, :supply(1)).coolers
+    .map(cooler => (cooler.capacity / kilowatt, cooler.first_step))
+}
+
+test "units on a failed supply wait for its return, and then for their restart or delay" {
+  expect starts_after("supply mains outage=30s") == [(60, 300), (5, 501), (7, 1200)]
+  expect starts_after("supply mains outage=0s") == [(60, 0), (5, 201), (7, 900)]
+}
+
+test "units on a supply with no outage never cool" {
+  expect starts_after("supply mains") == []
+  expect starts_after("supply feed spare first") == [(5, 0)]
+}
+
+test "units that aren't on the failed supply behave as in any failure" {
+  expect starts_after("supply feed first outage=30s") == [(60, 300), (5, 0), (7, 900)]
+}
+
+test "an outage and a restart are added up before they're rounded" {
+  expect starts_after("supply feed slow outage=0.09s")[1] == (5, 201)
+  expect starts_after("supply feed slow outage=0.091s")[1] == (5, 202)
+}
+
+test "a total wait may be longer than any one number in a file" {
+  expect starts_after("supply mains outage=1000000s")[2] == (7, 10_000_900)
+}
+
 fn model_with_duct(mass: Str) -> Model {
   room = room_with("zone duct start=22C mass={mass}kJ/K\nair west duct flow=10m3/s")
   Model.for_trial(room, :unit(0))

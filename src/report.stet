@@ -43,8 +43,7 @@ pub fn render(room: Room, trials: [Trial], duration: Duration) -> Text {
   report += "\n{summary(room, trials)}"
   for trial in trials {
     if not is_shown(trial) { continue }
-    failed = if trial.failed is :unit(unit) { room.units[unit].name } else { "nothing" }
-    report += "\nIf {failed} fails:\n{rack_table(room, trial)}"
+    report += "\n{heading(room, trial.failed)}\n{rack_table(room, trial)}"
   }
 
   if trials.any(trial => count_undecided(trial) > 0) {
@@ -53,6 +52,23 @@ pub fn render(room: Room, trials: [Trial], duration: Duration) -> Text {
   }
 
   report
+}
+
+fn name_of(room: Room, failed: Failed) -> Text? {
+  match failed {
+    :nothing => none
+    :unit(at) => room.units[at].name
+    :supply(at) => "supply {room.supplies[at].name}"
+  }
+}
+
+fn heading(room: Room, failed: Failed) -> Text {
+  name = name_of(room, failed) else "nothing"
+  if failed is :supply(at) and room.supplies[at].outage is some(outage) {
+    "If {name} fails for {time_text(outage.units * 1ms)}:"
+  } else {
+    "If {name} fails:"
+  }
 }
 
 data Overheating { failed: Failed, rack: Size, time: Duration }
@@ -125,9 +141,9 @@ fn headline(room: Room, trials: [Trial]) -> Text {
   if worst_case(trials) is some(worst) {
     rack = room.racks[worst.rack].name
     time = time_text(worst.time)
-    match worst.failed {
-      :unit(unit) => "Worst case: {rack} overheats {time} after {room.units[unit].name} fails."
-      :nothing => "Worst case: {rack} overheats after {time}, with nothing failed."
+    match name_of(room, worst.failed) {
+      some(name) => "Worst case: {rack} overheats {time} after {name} fails."
+      none => "Worst case: {rack} overheats after {time}, with nothing failed."
     }
   } else if conclusion(trials) is :all_safe {
     "Every rack is safe, whichever unit fails."
@@ -148,7 +164,7 @@ fn summary(room: Room, trials: [Trial]) -> Text {
     if not is_shown(trial) { continue }
     first = first_overheating(trial)
     rows.push([
-      if trial.failed is :unit(unit) { room.units[unit].name } else { "no failure" },
+      name_of(room, trial.failed) else "no failure",
       if first is some(found) { room.racks[found.rack].name } else { "-" },
       if first is some(found) { time_text(found.time) } else { "-" },
       "{trial.findings.count(finding => finding.outcome.verdict is :overheats(_))}",

@@ -1,4 +1,5 @@
 import ./room { Hundredths, Rack, Seconds, Unit }
+import ./room_file
 import ./small_rooms { Small, SomeUnit, SomeZone, room_of }
 import ./study { Finding }
 
@@ -14,6 +15,20 @@ test "times are rounded down to a second" {
   expect time_text(59.999s) == "59s"
   expect time_text(60s) == "1m 00s"
   expect time_text(25h + 2m + 3s) == "25h 02m 03s"
+}
+
+test "a supply's heading has its outage, written like any other time" {
+  room = room_file.parse("""
+    zone hall start=22C mass=2000kJ/K
+    unit crac zone=hall capacity=40kW
+    rack a1 zone=hall heat=20kW limit=35C
+    supply feed-a
+    supply mains outage=3723.999s
+    supply blink outage=0s
+    """)
+  expect heading(room, :supply(0)) == "If supply feed-a fails:"
+  expect heading(room, :supply(1)) == "If supply mains fails for 1h 02m 03s:"
+  expect heading(room, :supply(2)) == "If supply blink fails for 0s:"
 }
 
 // Reads the words of a time, such as 1h 02m 03s.
