@@ -18,7 +18,7 @@ table exit_code(conclusion: report.Conclusion) -> u8 {
 type RunLength = Duration
   where 1s <= it <= 720h and it % 1s == 0s, "must be whole seconds, from 1s to 720h"
 
-// Fails each running cooling unit in turn, and reports which racks overheat first, and how soon.
+// Fails each running unit and each supply in turn, and reports which racks overheat, and how soon.
 data Options {
   file: cli.FileOrDash,      // the room file, or - for standard input
   duration: RunLength = 4h,  // how long to follow each failure, such as 90s, 30m or 12h

@@ -107,7 +107,7 @@ fn worst_case(trials: [Trial]) -> Overheating? {
 
   claim every trial in trials { has_nothing_sooner(trial, result) }
 
-  // No unit is blamed if a rack overheats as soon with nothing failed.
+  // No unit or supply is blamed if a rack overheats as soon with nothing failed.
   claim if result is some(worst) and worst.failed is not :nothing {
     every trial in trials {
       every finding in trial.findings {
@@ -128,6 +128,12 @@ fn headline(room: Room, trials: [Trial]) -> Text {
         + "after {room.units[unit].name} fails."
   }
 
+  claim if worst_case(trials) is some(worst) and worst.failed is :supply(supply) {
+    result
+      == "Worst case: {room.racks[worst.rack].name} overheats {time_text(worst.time)} "
+        + "after supply {room.supplies[supply].name} fails."
+  }
+
   claim if worst_case(trials) is some(worst) and worst.failed is :nothing {
     result
       == "Worst case: {room.racks[worst.rack].name} overheats after {time_text(worst.time)}, "
@@ -136,7 +142,10 @@ fn headline(room: Room, trials: [Trial]) -> Text {
 
   // It never reassures anyone wrongly, and never raises a false alarm.
   claim result.starts_with("Worst case: ") == (conclusion(trials) is :some_overheat)
-  claim (result == "Every rack is safe, whichever unit fails.") == (conclusion(trials) is :all_safe)
+  claim (result == "Every rack is safe, whichever unit fails.")
+    == (conclusion(trials) is :all_safe and room.supplies.size == 0)
+  claim (result == "Every rack is safe, whichever unit or supply fails.")
+    == (conclusion(trials) is :all_safe and room.supplies.size > 0)
 
   if worst_case(trials) is some(worst) {
     rack = room.racks[worst.rack].name
@@ -145,10 +154,12 @@ fn headline(room: Room, trials: [Trial]) -> Text {
       some(name) => "Worst case: {rack} overheats {time} after {name} fails."
       none => "Worst case: {rack} overheats after {time}, with nothing failed."
     }
-  } else if conclusion(trials) is :all_safe {
+  } else if conclusion(trials) is not :all_safe {
+    "No rack overheated during the run, but some are undecided."
+  } else if room.supplies.is_empty() {
     "Every rack is safe, whichever unit fails."
   } else {
-    "No rack overheated during the run, but some are undecided."
+    "Every rack is safe, whichever unit or supply fails."
   }
 }
 

@@ -1,5 +1,5 @@
-// Follows the room with nothing failed, and then with each running unit failed in turn, and puts
-// the racks in the order they overheat.
+// Follows the room with nothing failed, and then with each running unit and each supply failed in
+// turn, and puts the racks in the order they overheat.
 import cores
 import ./model { Failed, Inlet, Model, temperature_of }
 import ./physics
@@ -71,8 +71,19 @@ pub fn run_trials(room: Room, seconds: Int) -> List<Trial> {
 
   // Then each running unit is failed once, in the order of the file, and no standby is.
   claim if succeeds {
-    result[1..].map(trial => if trial.failed is :unit(unit) { Int(unit) } else { -1 })
-      == range_list(0, room.units.size).filter(at => room.units[at].duty is :running(_))
+    result.size > room.supplies.size
+      and result[1..result.size - room.supplies.size].map(trial => if trial.failed is :unit(unit) {
+        Int(unit)
+      } else {
+        -1
+      }) == range_list(0, room.units.size).filter(at => room.units[at].duty is :running(_))
+  }
+
+  // The last trials fail each supply once, in the order of the file.
+  claim if succeeds {
+    every at in 0..room.supplies.size {
+      result[result.size - room.supplies.size + at].failed is :supply(supply) and supply == at
+    }
   }
 
   claim if succeeds {
@@ -94,6 +105,8 @@ pub fn run_trials(room: Room, seconds: Int) -> List<Trial> {
 
     if unit.duty is :running(_) { to_fail.push(:unit(at)) }
   }
+
+  for at in 0..room.supplies.size { to_fail.push(:supply(at)) }
 
   cores.map(to_fail, failed => Trial { failed, findings: run_trial(room, failed, seconds) })
 }
