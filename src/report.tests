@@ -1,6 +1,6 @@
 import ./room { Hundredths, Rack, Seconds, Unit }
 import ./room_file
-import ./small_rooms { Small, SomeUnit, SomeZone, room_of }
+import ./small_rooms { Small, SomeSupply, SomeUnit, SomeZone, room_of }
 import ./study { Finding }
 
 test "temperatures are rounded up to a hundredth" {
@@ -84,7 +84,7 @@ fn check_rack_line(line: Str, room: Room, finding: Finding) {
 }
 
 // The summary has to agree with the racks' own lines, which is all that a reader has to go by.
-fn check_summary_line(line: Str, unit: Str, rack_lines: [Str]) {
+fn check_summary_line(line: Str, label: Str, rack_lines: [Str]) {
   top = rack_lines[0].words().list()
   first = if top[5] != "OVERHEATS" {
     "- -"
@@ -97,14 +97,21 @@ fn check_summary_line(line: Str, unit: Str, rack_lines: [Str]) {
   counts = ["OVERHEATS", "undecided", "safe"].map(
     word => "{rack_lines.count(each_line => each_line.contains(word))}"
   )
-  expect line.words().list().join(" ") == "{unit} {first} {counts.join(" ")}"
+  expect line.words().list().join(" ") == "{label} {first} {counts.join(" ")}"
 }
 
-test "the tables read back as the study" (zones: [SomeZone; 3], units: [SomeUnit; 3]) {
+type SupplyCount = Int where 0 <= it <= 2
+
+test "the tables read back as the study" (
+  zones: [SomeZone; 3],
+  units: [SomeUnit; 3],
+  supplies: [SomeSupply; 2],
+  count: SupplyCount,
+) {
   set_time_limit(120s)
 
   // The racks are reversed, so that a rack's position isn't its zone's.
-  var room = room_of(zones, units)
+  var room = room_of(zones, units, supplies[..count])
   room.racks.reverse()
   trials = study.run_trials(room, 70)
   report = render(room, trials, 70s)
@@ -119,11 +126,19 @@ test "the tables read back as the study" (zones: [SomeZone; 3], units: [SomeUnit
   shown = trials[if verdicts == [:safe, :safe, :safe] { 1 } else { 0 }..]
   expect sections[1].size == 1 + shown.size
   for at, trial in shown {
-    unit = if trial.failed is :unit(failed) { room.units[failed].name } else { none }
+    (label, title) = match trial.failed {
+      :nothing => ("no failure", "If nothing fails:")
+      :unit(unit) => ("unit-{unit}", "If unit-{unit} fails:")
+      :supply(supply) => {
+        length = supplies[supply].outage.map(outage => " for {2 * outage}s") else ""
+        ("supply feed-{supply}", "If supply feed-{supply} fails{length}:")
+      }
+    }
+
     lines = sections[2 + at]
-    expect lines[0] == "If {unit else "nothing"} fails:" and lines.size == 2 + room.racks.size
+    expect lines[0] == title and lines.size == 2 + room.racks.size
     for row, finding in trial.findings { check_rack_line(lines[2 + row], room, finding) }
-    check_summary_line(sections[1][1 + at], unit else "no failure", lines[2..])
+    check_summary_line(sections[1][1 + at], label, lines[2..])
   }
 
   has_advice = report.contains("\nAn undecided rack may yet overheat.")
@@ -136,18 +151,20 @@ test "the tables read back as the study" (zones: [SomeZone; 3], units: [SomeUnit
 fn ordinary_day(room: Room, seconds: Int) -> List<Finding> {
   var units: List<Unit> = [Unit { name: "idle", zone: 0, capacity: 0, duty: :running(0) }]
   units.append(room.units.filter(unit => unit.duty is :running(_)))
-  study.run_trials(Room { ..room, units }, seconds)[1].findings
+  study.run_trials(Room { ..room, units, supplies: [] }, seconds)[1].findings
 }
 
 test "a room is called safe just when it is, with nothing failed and after each failure" (
   zones: [SomeZone; 3],
   units: [SomeUnit; 3],
+  supplies: [SomeSupply; 2],
+  count: SupplyCount,
   delay: Small,
 ) {
   set_time_limit(120s)
 
   // A large standby in each zone rides through most failures, whatever the running units can do.
-  var room = room_of(zones, units)
+  var room = room_of(zones, units, supplies[..count])
   room.units[0].duty = :running(0)  // A file has to have one.
   for at in 0..3 {
     room.units.push(Unit { name: "spare", zone: at, capacity: 99, duty: :standby(Seconds(delay)) })
@@ -179,4 +196,22 @@ test "a unit is blamed just when its failure brings a crossing sooner than any w
     trial => crossing_times(trial.findings).any(time => anyway.all(other => time < other))
   )
   expect render(room, trials, 70s).lines()[0].contains(" after unit-") == is_to_blame
+}
+
+test "the headline goes to the earliest row that has the soonest crossing" (
+  zones: [SomeZone; 3],
+  units: [SomeUnit; 3],
+  supplies: [SomeSupply; 2],
+) {
+  set_time_limit(120s)
+  room = room_of(zones, units, supplies)
+  trials = study.run_trials(room, 70)
+  soonest = trials.flat_map(trial => crossing_times(trial.findings)).min() else return
+  first = trials.first_where(trial => crossing_times(trial.findings).has(soonest))
+    else panic("it's in one of them")
+  expect render(room, trials, 70s).lines()[0].ends_with(match first.failed {
+    :nothing => ", with nothing failed."
+    :unit(unit) => " after unit-{unit} fails."
+    :supply(supply) => " after supply feed-{supply} fails."
+  })
 }

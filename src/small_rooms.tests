@@ -1,5 +1,5 @@
 import ./room { Airflow, Celsius, CubicMetersPerSecond, Duty, KilojoulesPerDegree, Kilowatts }
-import ./room { Rack, Room, Seconds, Unit, Zone }
+import ./room { Rack, Room, Seconds, Supply, Unit, Zone }
 
 // Generated rooms have three zones, and numbers of the size that makes things happen in a minute.
 pub type Small = Int where 0 <= it <= 12
@@ -14,9 +14,14 @@ pub data SomeZone {
   limit: Small,
 }
 
-pub data SomeUnit { zone: Place, capacity: Small, delay: Small? }
+pub data SomeUnit { zone: Place, capacity: Small, delay: Small?, restart: Small }
+pub data SomeSupply { feeds: [Bool; 3], outage: Small? }
 
-pub fn room_of(some_zones: [SomeZone], some_units: [SomeUnit]) -> Room {
+pub fn room_of(
+  some_zones: [SomeZone],
+  some_units: [SomeUnit],
+  some_supplies: [SomeSupply] = [],
+) -> Room {
   var zones = List<Zone>(), airflows = List<Airflow>(), racks = List<Rack>()
   for at, zone in some_zones {
     zones.push(Zone {
@@ -44,10 +49,19 @@ pub fn room_of(some_zones: [SomeZone], some_units: [SomeUnit]) -> Room {
       duty: if unit.delay is some(delay) {
         Duty.standby(Seconds(4 * delay))
       } else {
-        Duty.running(0)
+        Duty.running(Seconds(3 * unit.restart))
       },
     })
   }
 
-  Room { zones, airflows, units, supplies: [], racks }
+  var supplies = List<Supply>()
+  for at, supply in some_supplies {
+    supplies.push(Supply {
+      name: "feed-{at}",
+      units: List.filled_by(units.size, unit => Size(unit)).filter(unit => supply.feeds[unit]),
+      outage: supply.outage.map(outage => Seconds(2 * outage)),
+    })
+  }
+
+  Room { zones, airflows, units, supplies, racks }
 }

@@ -1,8 +1,8 @@
 import ./room { Airflow, Celsius, CubicMetersPerSecond, Duty, KilojoulesPerDegree, Kilowatts }
-import ./room { Unit, Zone }
+import ./room { Seconds, Supply, Unit, Zone }
 import ./room_file
 import ./run { Crossing }
-import ./small_rooms { Place, SomeUnit, SomeZone, room_of }
+import ./small_rooms { Place, SomeSupply, SomeUnit, SomeZone, room_of }
 
 test "each running unit fails alone, and racks come in the order they overheat" {
   room = room_file.parse("""
@@ -40,6 +40,22 @@ test "a rack that starts over its limit comes before one that starts at it" {
   expect run_trials(room, 1)[1].findings.map(finding => finding.rack) == [1, 0]
 }
 
+// The ticket's words: whether the unit at position `at` is cooling, this many seconds into the run.
+fn is_cooling(room: Room, failed: Failed, at: Size, seconds: F64) -> Bool {
+  if failed == :unit(at) { return false }
+  if failed is :supply(cut) and room.supplies[cut].units.has(at) {
+    outage = room.supplies[cut].outage else return false
+    since_return = seconds - F64(outage)
+    return match room.units[at].duty {
+      :running(restart) => since_return >= F64(restart)
+      :standby(delay) => since_return >= F64(delay)
+    }
+  }
+
+  :standby(delay) = room.units[at].duty else return true
+  failed is not :nothing and seconds >= F64(delay)
+}
+
 // The spec's words in plain floats, with a step of its own. Returns the zones' temperatures at each
 // hundredth of a second.
 fn plain_history(room: Room, failed: Failed, seconds: Int) -> List<List<F64>> {
@@ -54,9 +70,9 @@ fn plain_history(room: Room, failed: Failed, seconds: Int) -> List<List<F64>> {
     }
 
     for at, unit in room.units {
-      is_waiting =
-        unit.duty is :standby(delay) and (failed is :nothing or F64(tick) / 100.0 < F64(delay))
-      if failed != :unit(at) and not is_waiting { cooling[unit.zone] += F64(unit.capacity) }
+      if is_cooling(room, failed, at, F64(tick) / 100.0) {
+        cooling[unit.zone] += F64(unit.capacity)
+      }
     }
 
     for at, zone in room.zones {
@@ -75,9 +91,13 @@ fn plain_history(room: Room, failed: Failed, seconds: Int) -> List<List<F64>> {
 // The two take different steps, so they may differ by half a percent of a 12 degree swing.
 const tolerance = 0.06
 
-test "agrees with a plain simulation" (zones: [SomeZone; 3], units: [SomeUnit; 3]) {
+test "agrees with a plain simulation" (
+  zones: [SomeZone; 3],
+  units: [SomeUnit; 3],
+  supplies: [SomeSupply; 2],
+) {
   set_time_limit(120s)
-  room = room_of(zones, units)
+  room = room_of(zones, units, supplies)
   for trial in run_trials(room, 60) {
     history = plain_history(room, trial.failed, 90)
     for finding in trial.findings {
@@ -100,6 +120,20 @@ test "agrees with a plain simulation" (zones: [SomeZone; 3], units: [SomeUnit; 3
   }
 }
 
+test "each supply is failed once, and changes nothing in the other runs" (
+  zones: [SomeZone; 3],
+  units: [SomeUnit; 3],
+  supplies: [SomeSupply; 2],
+) {
+  set_time_limit(120s)
+  trials = run_trials(room_of(zones, units, supplies), 60)
+  without = run_trials(room_of(zones, units.map(unit => SomeUnit { ..unit, restart: 0 })), 60)
+  expect trials[..without.size] == without
+  expect trials[without.size..].map(trial => trial.failed) == [:supply(0), :supply(1)]
+  expect trials.last()?.findings
+    == run_trials(room_of(zones, units, supplies[1..]), 60).last()?.findings
+}
+
 // The proofs would let a rack be undecided for ever, so this asks that an ordinary room is settled.
 test "a room with cooling to spare is shown safe, wherever its units are" (
   some_zones: [SomeZone; 3],
@@ -112,8 +146,13 @@ test "a room with cooling to spare is shown safe, wherever its units are" (
   // keep every zone under 45C. The slowest room takes 1,440 seconds to reach its setpoint, at 1 kW,
   // and a few minutes more to level off.
   zones = some_zones.map(zone => SomeZone { ..zone, mass: 0, flow: 12, heat: min(zone.heat, 11) })
-  var room =
-    room_of(zones, [first, second].map(zone => SomeUnit { zone, capacity: 12, delay: none }))
+  var room = room_of(zones, [first, second].map(zone => SomeUnit {
+    zone,
+    capacity: 12,
+    delay: none,
+    restart: 0,
+  }))
+
   for edit rack in room.racks { rack.limit = 45 }
   trials = run_trials(room, 1800)
   expect trials.size == 3
@@ -153,7 +192,11 @@ data AnyZone {
   duty: Duty,
 }
 
-test "no room that a file can describe overflows" (any_zones: [AnyZone; 3], limit: Celsius) {
+test "no room that a file can describe overflows" (
+  any_zones: [AnyZone; 3],
+  limit: Celsius,
+  outage: Seconds?,
+) {
   set_time_limit(120s)
   var zones = List<Zone>(), airflows = List<Airflow>(), units = List<Unit>(), racks = List<Rack>()
   for at, zone in any_zones {
@@ -163,7 +206,8 @@ test "no room that a file can describe overflows" (any_zones: [AnyZone; 3], limi
     racks.push(Rack { name: "", zone: at, heat: zone.heat, limit })
   }
 
-  room = Room { zones, airflows, units, supplies: [], racks }
+  supplies = [Supply { name: "", units: [0, 1, 2], outage }]
+  room = Room { zones, airflows, units, supplies, racks }
   trials = run_trials(room, 2) catch model.TooLittleMass(_) {
     // Each zone has its own airflow, and that of the zone before it.
     expect [0, 1, 2].any(at => {
@@ -173,5 +217,5 @@ test "no room that a file can describe overflows" (any_zones: [AnyZone; 3], limi
     return
   }
 
-  expect trials.size == 1 + units.count(unit => unit.duty is :running(_))
+  expect trials.size == 2 + units.count(unit => unit.duty is :running(_))
 }
