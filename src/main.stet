@@ -62,6 +62,16 @@ fn main() -> u8 {
     }
   }
 
+  // Nor unless every rack was safe after each supply failed.
+  claim every study.run_trials(studied, _) returned found {
+    result != 0 or every at in 0..studied.supplies.size {
+      any trial in found {
+        (trial.failed is :supply(cut) and cut == at)
+          and every finding in trial.findings { finding.outcome.verdict is :safe }
+      }
+    }
+  }
+
   // No conclusion is given without its whole report. (--help ends the program inside `cli.read`.)
   claim if result is 0 | 1 | 3 {
     any report.render(_, _, _) returned text { io.printed() == text.bytes }

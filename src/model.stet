@@ -4,7 +4,7 @@
 // billionths of a degree, and power is in picowatts. Heat is in picowatts times steps, so one step
 // adds a zone's net power to its heat, with nothing to multiply or round.
 import ./physics
-import ./room { Airflow, Celsius, Kilowatts, Rack, Room, Thousandths, Unit }
+import ./room { Airflow, Celsius, Kilowatts, Rack, Room, Supply, Thousandths, Unit }
 
 part proofs/model
 
@@ -86,6 +86,38 @@ spec fn running_watts(units: [Unit], zone: Int) -> Int {
   })
 }
 
+// Whether the unit at position `at` cools in `step`, after `supply` has failed. It does so in every
+// step that begins once its whole wait is over.
+spec fn cools_in(step: Int, steps_per_second: Int, unit: Unit, at: Int, supply: Supply) -> Bool {
+  if not supply.units.any(fed => fed == at) {
+    :standby(delay) = unit.duty else return true
+    return delay.units * steps_per_second <= step * 1000
+  }
+
+  outage = supply.outage else return false
+  match unit.duty {
+    :running(restart) => (outage.units + restart.units) * steps_per_second <= step * 1000
+    :standby(delay) => (outage.units + delay.units) * steps_per_second <= step * 1000
+  }
+}
+
+spec fn cooling_watts(
+  units: [Unit],
+  supply: Supply,
+  zone: Int,
+  step: Int,
+  steps_per_second: Int,
+) -> Int {
+  range_list(0, units.size)
+    .sum(
+      at => if units[at].zone == zone and cools_in(step, steps_per_second, units[at], at, supply) {
+        units[at].capacity.units
+      } else {
+        0
+      }
+    )
+}
+
 // Whether `zone` stands for the room's zone at position `at`, with the heat of just its own racks.
 spec fn is_zone_of(zone: Zone, room: Room, at: Int, steps_per_second: Int) -> Bool {
   given = room.zones.get(at) else return false
@@ -141,6 +173,18 @@ pub fn Model.for_trial(room: Room, failed: Failed) -> Model {
     }
   }
 
+  // After a supply fails, a zone has no capacity from a unit that's waiting, and all of the
+  // others'.
+  claim if succeeds and failed is :supply(cut) {
+    every zone in 0..room.zones.size {
+      every step: Size {
+        physics.capacity(result.coolers, step, zone)
+          == cooling_watts(room.units, room.supplies[cut], zone, step, result.steps_per_second)
+            * 1_000_000_000_000
+      }
+    }
+  }
+
   claim if succeeds {
     result.zones.size == room.zones.size
       and every at, zone in result.zones { is_zone_of(zone, room, at, result.steps_per_second) }
@@ -188,8 +232,36 @@ pub fn Model.for_trial(room: Room, failed: Failed) -> Model {
 }
 
 fn coolers_of(room: Room, failed: Failed, steps_per_second: Size) -> List<Cooler> {
+  proved require failed.is_in(room)
+
   var coolers = List<Cooler>()
   for at, unit in room.units {
+    invariant coolers.all(cooler => cooler.zone < room.zones.size)
+    invariant if failed is :unit(stopped) {
+      coolers.size == (if at > stopped { at - 1 } else { at }) and every i, cooler in coolers {
+        stands_for(cooler, room.units[if i < stopped { i } else { i + 1 }], steps_per_second)
+      }
+    }
+
+    invariant if failed is :nothing {
+      every zone in 0..room.zones.size {
+        every step: Size {
+          physics.capacity(coolers, step, zone)
+            == running_watts(room.units[..at], zone) * 1_000_000_000_000
+        }
+      }
+    }
+
+    invariant if failed is :supply(cut) {
+      every zone in 0..room.zones.size {
+        every step: Size {
+          physics.capacity(coolers, step, zone)
+            == cooling_watts(room.units[..at], room.supplies[cut], zone, step, steps_per_second)
+              * 1_000_000_000_000
+        }
+      }
+    }
+
     wait = seconds_without_cooling(room, failed, at) else continue
 
     // A wait that ends partway through a step is rounded up, so that a unit never starts early.

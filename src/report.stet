@@ -118,7 +118,23 @@ fn worst_case(trials: [Trial]) -> Overheating? {
     }
   }
 
-  trials.filter_map(first_overheating).min_by(first => (first.time, first.failed is not :nothing))
+  // A tie between failures goes to the earlier one.
+  claim if result is some(worst) and worst.failed is not :nothing {
+    any at, trial in trials {
+      happens_in(worst, trial) and every earlier in 0..at {
+        every finding in trials[earlier].findings {
+          if finding.outcome.verdict is :overheats(crossing) { worst.time < crossing.time }
+        }
+      }
+    }
+  }
+
+  // Trials in which nothing overheats rank last.
+  firsts = trials.map(first_overheating)
+  at = try firsts.find_min_by(
+    first => (first is none, first?.time else 0s, first?.failed is not some(:nothing))
+  )
+  firsts[at]
 }
 
 fn headline(room: Room, trials: [Trial]) -> Text {
