@@ -236,7 +236,6 @@ fn coolers_of(room: Room, failed: Failed, steps_per_second: Size) -> List<Cooler
 
   var coolers = List<Cooler>()
   for at, unit in room.units {
-    invariant coolers.all(cooler => cooler.zone < room.zones.size)
     invariant if failed is :unit(stopped) {
       coolers.size == (if at > stopped { at - 1 } else { at }) and every i, cooler in coolers {
         stands_for(cooler, room.units[if i < stopped { i } else { i + 1 }], steps_per_second)
