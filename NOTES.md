@@ -11,8 +11,8 @@ None.
    back after an outage or a restart.
 4. A rack that's still warming when the run ends is never called safe.
 5. A rack that's called safe wouldn't overheat in a longer run either.
-6. Every running unit is failed in turn, and then every supply, once. Each time every rack is listed,
-   soonest to overheat first.
+6. Every running unit is failed in turn, and then every supply, once. Each time every rack is
+   listed, soonest to overheat first.
 7. What's simulated is the room in the file, for as long as was asked. No airflow or rack's heat is
    dropped, or moved to another zone.
 8. A rack's time is never later than its crossing in the simulation, and its peak is the highest

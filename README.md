@@ -1,7 +1,7 @@
 # ride-through
 
-Fails each running cooling unit in a server room in turn, and reports which racks overheat first,
-and how soon. It also checks the room with nothing failed.
+Fails each running cooling unit in a server room in turn, and then each supply that units share, and
+reports which racks overheat first, and how soon. It also checks the room with nothing failed.
 
     stet build                                # writes tmp/main
     tmp/main examples/hall.room               # follows each failure for 4 hours
@@ -59,11 +59,29 @@ Each line describes one thing, in any order, and `#` begins a comment. Numbers n
 |-|-|
 | `zone NAME start=22C mass=3000kJ/K` | A zone, with its starting temperature and the energy that warms it one degree. Its units cool it no further than `start`, or than `setpoint=18C` if you add that. |
 | `air ZONE ZONE flow=4m3/s` | Two zones swap this much air, in each direction. |
-| `unit NAME zone=ZONE capacity=60kW` | A running cooling unit. |
-| `standby NAME zone=ZONE capacity=60kW delay=90s` | A unit that starts this long after any failure. |
+| `unit NAME zone=ZONE capacity=60kW` | A running cooling unit. With `restart=120s`, it takes that long to cool again once its supply is back. Otherwise it takes no time. |
+| `standby NAME zone=ZONE capacity=60kW delay=90s` | A unit that starts this long after any failure, or after its own supply's return if that's what failed. |
+| `supply NAME UNIT UNIT outage=30s` | An electrical feed or a chilled-water loop, and the units that need it, running or standby. If it names none, it feeds every one. Without `outage=`, it never comes back. |
 | `rack NAME zone=ZONE heat=12kW limit=27C` | A rack, with the hottest air it may take in. |
 
 Temperatures may have two decimal places, and the other numbers three.
+
+## Supplies
+    supply feed-a crac-1 crac-2
+    supply mains outage=30s
+    unit crac-1 zone=hall capacity=60kW restart=120s
+
+After the units, each supply is failed once, alone, from the file's temperatures. A unit may be on
+several supplies, and needs them all.
+- A running unit on the supply stops at once, and cools again after the outage plus its restart. A
+  unit that fails by itself never comes back.
+- A standby on the supply counts its delay from the supply's return, so it never starts if there's
+  none.
+- Other units behave as in any failure. A standby that has started keeps running.
+
+These runs follow the units' in the report, as the row `supply mains` and the table
+`If supply mains fails for 30s:`, and count just as they do. If the file has a supply, the all-clear
+reads `Every rack is safe, whichever unit or supply fails.`
 
 ## The model
 Each zone has one temperature, which is also its racks' inlet temperature. Racks give off their full
@@ -71,7 +89,7 @@ heat throughout, and none leaves through walls. A cubic meter of air carries 1.2
 Time moves in steps of a tenth of a second, or shorter ones if a zone is light for its airflow, and
 every rack is held against its limit at every step. A room of 100 zones, 100 units and 2,000 racks
 takes about 10 seconds on four cores. The lightest zone sets the step for all of them, so one zone
-of bare air can make that two minutes.
+of bare air can make that two minutes. Each supply adds one run, as a running unit does.
 
 Verdicts have no margin for the error of stepping, so a rack that only grazes its limit may be
 judged either way. That error is roughly a hundredth of a degree. It's more where light zones share
@@ -81,19 +99,25 @@ air across a wide gap in temperature, such as 0.04 degrees across a gap of 20.
 The proofs begin with the room as it was read, and are about the stepped simulation that
 src/physics.stet defines. For every room:
 - The room is run once with nothing failed. Then every running unit is failed once, in the order of
-  the file, and no standby is. Each run lasts as long as `--for` asks, and each rack is held against
-  its own zone and limit.
+  the file, and no standby is. Then every supply is failed once, in the order of the file. Each run
+  lasts as long as `--for` asks, and each rack is held against its own zone and limit.
 - What's simulated is the room: every zone's temperatures and mass, every airflow, and every rack's
-  heat, once and in its own zone. After a failure, every other unit is there. A step is short enough
-  to exchange no more than a hundredth of a zone's heat.
+  heat, once and in its own zone. After a unit fails, every other unit is there. A step is short
+  enough to exchange no more than a hundredth of a zone's heat.
 - With nothing failed, each zone has the capacity of all its running units at every step, and none
   from a standby.
 - Heat that leaves one zone through shared air arrives in another, exactly. In each step the room
   keeps all of its racks' heat, apart from what the units that have started can remove.
-- A standby unit gives no cooling before its delay has passed, and the failed unit gives none.
+- A standby unit gives no cooling before its delay has passed, and a unit that fails by itself gives
+  none.
+- A unit on a failed supply, running or standby, gives no cooling until the outage and then its own
+  restart or delay have passed, and never if the supply doesn't come back. It has its full capacity
+  in every step that begins then or later. Running units that aren't on the supply have theirs
+  throughout, and standbys after their delay.
 - A rack gets the verdict "overheats" exactly when it's over its limit at the start or after some
-  step of the run. Its time is the moment in the first such step when it reaches the limit, taking
-  the rise during the step as steady, and rounded down to a microsecond.
+  step of the run, even if returning units then cool it. Its time is the moment in the first such
+  step when it reaches the limit, taking the rise during the step as steady, and rounded down to a
+  microsecond.
 - A rack's peak is its zone's highest temperature of the run, and is over its limit exactly when it
   overheats. Its temperature at the end is that of the last step.
 - A rack that gets the verdict "safe" wasn't warming in the last step by more than rounding can
@@ -103,21 +127,23 @@ src/physics.stet defines. For every room:
   search succeeds in ordinary rooms is only tested.
 - Each run's results have every rack once: those that overheat, soonest first, then the
   undecided, then the safe.
-- The headline names the rack with the soonest crossing of all, and the unit that failed, if any. It
-  names no unit if a rack crosses as soon with nothing failed. It says that every rack is safe
-  exactly when that's so, with nothing failed and after each failure.
+- The headline names the rack with the soonest crossing of all, and the unit or supply that
+  failed, if any. It names neither if a rack crosses as soon with nothing failed, and a tie between
+  failures goes to the earlier one. It says that every rack is safe exactly when that's so, with
+  nothing failed and after each failure of a unit or a supply.
 - The exit code is 0, 1 or 3 only once the whole report has been printed, and then it follows the
   verdicts as described above. (`--help` exits with 0 too.)
 
 These are only tested:
-- Reading the file and the command line, and the errors for them. Generated rooms are written out
-  and read back. The rule for too little mass is proved of each run, but that the command
-  refuses a well-formed room for nothing else is only tested.
+- Reading the file and the command line, and the errors for them. That includes which units a supply
+  feeds, as when it names none. Generated rooms are written out and read back. The rule for too
+  little mass is proved of each run, but that the command refuses a well-formed room for nothing
+  else is only tested.
 - How closely the steps follow continuous time: within 1% of an exact solution's time, and 0.06
   degrees of a separate simulation.
-- The report's tables, when it shows the run with nothing failed, its warning that the room
-  overheats even then, and the rounding and wording of every time and temperature, the headline's
-  too. Generated reports are read back and compared with the results.
+- The report's tables and their headings, when it shows the run with nothing failed, its warning
+  that the room overheats even then, and the rounding and wording of every time and temperature, the
+  headline's too. Generated reports are read back and compared with the results.
 - The exit codes for a report that can't be written.
 
 The proofs cover runs that finish. Arithmetic is checked for overflow at run time, and is tested at
