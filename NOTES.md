@@ -10,7 +10,8 @@ None.
 3. A rack that crosses its limit is reported, even if it soon cools down again, as when units come
    back after an outage or a restart.
 4. A rack that's still warming when the run ends is never called safe.
-5. A rack that's called safe wouldn't overheat in a longer run either.
+5. A rack that's called safe wouldn't overheat in a longer run either, even once a standby has run
+   out.
 6. Every running unit is failed in turn, and then every supply, once. Each time every rack is
    listed, soonest to overheat first.
 7. What's simulated is the room in the file, for as long as was asked. No airflow or rack's heat is
@@ -26,7 +27,10 @@ None.
 12. The headline never blames a unit or a supply for a crossing that comes as soon with nothing
     failed.
 13. A unit on a failed supply, running or standby, gives no cooling until the supply is back and its
-    own restart or delay has passed after that. From then on it has its full capacity.
+    own restart or delay has passed after that. From then on it has its full capacity, until it runs
+    out if it's a standby with `lasts=`.
+14. A standby with `lasts=` has its full capacity in every step that lies wholly between its start
+    and its end, and gives no cooling in any other.
 
 ## Other rules that a user would notice
 - Units cool a zone no further than its setpoint, which is its starting temperature unless the file
@@ -35,8 +39,11 @@ None.
   shared air carries for two billionths of a degree.
 - A safe rack may warm later, within its limit. Its peak is that of the run.
 - Verdicts have no margin for the error of stepping.
-- Every standby starts on any failure, and then keeps running. Its delay counts from the failure,
-  or from the supply's return if it's on the one that failed. It never fails by itself.
+- Every standby starts on any failure, and then keeps running unless it has `lasts=`. Its delay
+  counts from the failure, or from the supply's return if it's on the one that failed. It's never
+  the unit that's failed.
+- A rack is only called safe if it can do without every standby that has `lasts=` from the end of
+  the run on, however much time they have left. One that still depends on them is undecided.
 - Each failure begins from the file's starting temperatures, even if the room wouldn't stay at them
   with nothing failed.
 - A rack that's exactly at its limit hasn't overheated. One that starts over it overheats at once.
@@ -50,7 +57,8 @@ None.
 - If zones depend on each other's cooling, and what's left equals their heat to the watt, their racks
   usually stay undecided however long the run is. One watt to spare is enough to settle it.
 - A wait that ends inside a step is rounded up to the next step. An outage and the restart or delay
-  after it are added up first, and rounded once.
+  after it are added up first, and rounded once. A standby's end is its exact start plus `lasts=`,
+  rounded down to a step.
 - An outage of 0s is still a failure: its units take their restart, and the standbys start.
 - A run lasts a whole number of seconds, from 1s to 720h.
 - A file is refused if it has no rack or no running unit, if two zones, two units, two supplies or
