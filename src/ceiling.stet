@@ -11,7 +11,8 @@ import ./physics
 part proofs/ceiling
 
 // Returns a ceiling for each zone, or none if `max_rounds` of searching didn't find one. `heats` is
-// the state after `steps` steps. A standby unit that hasn't started by then isn't counted on.
+// the state after `steps` steps. A standby unit that hasn't started by then isn't counted on, and
+// nor is one that will ever run out.
 pub fn find(model: Model, steps: Int, heats: [Heat], max_rounds: Int) -> List<Temperature?> {
   require steps >= 0, heats.size == model.zones.size
   proved require heats == physics.heats_after(model, steps)
@@ -30,6 +31,21 @@ pub fn find(model: Model, steps: Int, heats: [Heat], max_rounds: Int) -> List<Te
   List.filled_by(heats.size, at => if holds[at] { proposed[at] } else { none })
 }
 
+// Returns the capacity that each zone can count on, in this step and every later one.
+fn lasting_capacities(model: Model, step: Int) -> List<Power> {
+  claim result.size == model.zones.size
+  claim every at, capacity in result { capacity == lasting_capacity(model.coolers, step, at) }
+
+  var totals = List.filled(model.zones.size, i128(0))
+  for cooler in model.coolers {
+    if step >= cooler.first_step and cooler.end_step is none {
+      totals[cooler.zone] += cooler.capacity
+    }
+  }
+
+  totals
+}
+
 // The power that a zone would go on gaining if it were held at `temperature`.
 fn excess(zone: Zone, temperature: Temperature, air_gain: Power, capacity: Power) -> Power {
   zone.load + air_gain - if temperature >= zone.setpoint { capacity } else { 0 }
@@ -38,7 +54,7 @@ fn excess(zone: Zone, temperature: Temperature, air_gain: Power, capacity: Power
 // Begins at the present temperatures, and keeps raising each zone that would gain heat until it
 // wouldn't. Nothing rests on this being right, since `check` decides.
 fn propose(model: Model, step: Int, heats: [Heat], max_rounds: Int) -> List<Temperature> {
-  capacities = heat.capacities(model, step)
+  capacities = lasting_capacities(model, step)
   conductances = List.filled_by(heats.size, at => total_conductance(model.links, at))
   var ceilings = heat.temperatures(model.zones, heats)
   for _ in 0..max_rounds {
@@ -74,7 +90,7 @@ fn check(model: Model, step: Int, heats: [Heat], ceilings: [Temperature]) -> Lis
     if result[at] { heats[at] <= ceilings[at] * zone.mass }
   }
 
-  capacities = heat.capacities(model, step)
+  capacities = lasting_capacities(model, step)
   gains = heat.air_gains(model.links, ceilings)
 
   // A search that failed may leave a ceiling so high that its heat would overflow, so this compares

@@ -39,3 +39,9 @@ test "a standby unit that hasn't started isn't counted on" {
   room = pair.replace("capacity=12kW", "capacity=0kW")
   expect ceilings_of("{room}\nstandby spare zone=cold capacity=50kW delay=1s") == [none, none]
 }
+
+test "a unit that will run out isn't counted on, however late that is" {
+  var failed = Model.for_trial(room_file.parse(pair), :unit(0))
+  failed.coolers[0].end_step = each(1, 1_000_000_000)
+  expect find(failed, 0, failed.zones.map(zone => zone.start * zone.mass), 10_000) == [none, none]
+}

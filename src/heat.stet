@@ -32,6 +32,7 @@ pub fn capacities(model: Model, step: Int) -> List<Power> {
 
   var totals = List.filled(model.zones.size, i128(0))
   for cooler in model.coolers {
+    if cooler.end_step is some(end_step) and step >= end_step { continue }
     if step >= cooler.first_step { totals[cooler.zone] += cooler.capacity }
   }
 
@@ -44,14 +45,14 @@ pub fn after_step(model: Model, step: Int, heats: [Heat]) -> List<Heat> {
   claim result.size == heats.size
   claim every at, heat in result { heat == physics.next_heat(model, step, heats, at) }
 
-  // The room keeps all of its racks' heat, apart from what the units that have started can remove.
+  // The room keeps all of its racks' heat, apart from what the units that are cooling can remove.
   spec uncooled = heats.sum() + model.zones.sum(zone => zone.load)
-  spec started = range_list(0, heats.size).sum(at => physics.capacity(model.coolers, step, at))
-  claim uncooled - started <= result.sum() <= uncooled
+  spec removable = range_list(0, heats.size).sum(at => physics.capacity(model.coolers, step, at))
+  claim uncooled - removable <= result.sum() <= uncooled
 
-  // A zone whose units are all still waiting gets no cooling.
+  // A zone whose units are all still waiting, or have run out, gets no cooling.
   claim every at, zone in model.zones {
-    if model.coolers.all(cooler => cooler.zone != at or step < cooler.first_step) {
+    if model.coolers.all(cooler => cooler.zone != at or not physics.is_cooling(cooler, step)) {
       result[at]
         == heats[at]
           + zone.load

@@ -26,3 +26,9 @@ test "a standby unit does nothing before its first step" {
   expect after_step(model, 4, [2500]) == [2510]
   expect after_step(model, 5, [2500]) == [2480]
 }
+
+test "a standby unit does nothing once it has run out" {
+  model = model_with([10], [], [Cooler { zone: 0, capacity: 30, first_step: 5, end_step: 7 }])
+  expect after_step(model, each(5, 6), [2500]) == [2480]
+  expect after_step(model, each(4, 7, 8), [2500]) == [2510]
+}

@@ -35,7 +35,9 @@ pub data Zone {
 // `conductance` is the power that flows for each 1 of difference in Temperature.
 pub data Link { from: Size, to: Size, conductance: Size }
 
-pub data Cooler { zone: Size, capacity: Power, first_step: Int } where capacity >= 0
+// It cools from `first_step` up to, but not in, `end_step`. If it has none, it never runs out.
+pub data Cooler { zone: Size, capacity: Power, first_step: Int, end_step: Int? = none }
+  where capacity >= 0
 
 // Where a rack takes in its air, and the hottest that the air may be.
 pub data Inlet { zone: Size, limit: Temperature }

@@ -34,11 +34,18 @@ pub spec fn conductance(links: [Link], zone: Int) -> Int {
   links.sum(link => if link.from == zone or link.to == zone { link.conductance } else { 0 })
 }
 
-// Only the units that have started count.
+pub spec fn is_cooling(cooler: Cooler, step: Int) -> Bool {
+  match cooler.end_step {
+    none => cooler.first_step <= step
+    some(end_step) => cooler.first_step <= step < end_step
+  }
+}
+
+// Only the units that have started, and haven't run out, count.
 pub spec fn capacity(coolers: [Cooler], step: Int, zone: Int) -> Int {
   claim result >= 0
 
-  coolers.sum(cooler => if cooler.zone == zone and cooler.first_step <= step {
+  coolers.sum(cooler => if cooler.zone == zone and is_cooling(cooler, step) {
     cooler.capacity
   } else {
     0

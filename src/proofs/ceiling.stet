@@ -1,10 +1,21 @@
 // Why ceilings that pass the check hold for good.
 part of ceiling
 
+// Only the units that have started, and never run out, count.
+spec fn lasting_capacity(coolers: [Cooler], step: Int, zone: Int) -> Int {
+  coolers.sum(
+    cooler => if cooler.zone == zone and cooler.first_step <= step and cooler.end_step is none {
+      cooler.capacity
+    } else {
+      0
+    }
+  )
+}
+
 spec fn is_balanced(model: Model, step: Int, ceilings: [Int], at: Int) -> Bool {
   zone = model.zones.get(at) else return false
   ceiling = ceilings.get(at) else return false
-  cooling = if ceiling >= zone.setpoint { physics.capacity(model.coolers, step, at) } else { 0 }
+  cooling = if ceiling >= zone.setpoint { lasting_capacity(model.coolers, step, at) } else { 0 }
   zone.load + physics.air_gain(model.links, ceilings, at) <= cooling
     and physics.conductance(model.links, at) <= zone.mass
 }
