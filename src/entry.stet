@@ -100,3 +100,7 @@ pub fn Entry.airflow(self, key: Str) -> CubicMetersPerSecond {
 pub fn Entry.seconds(self, key: Str) -> Seconds {
   Seconds.of(@number<Thousandths>(key, "s")) else fail @mistake("{key}= must be 0s to 1000000s")
 }
+
+pub fn Entry.optional_seconds(self, key: Str) -> Seconds? {
+  if @has(key) { @seconds(key) } else { none }
+}

@@ -68,12 +68,21 @@ pub data TooLittleMass { zone: Text }
 pub fn temperature_of(celsius: Celsius) -> Temperature { i128(celsius.units) * (degree / 100) }
 fn power_of(kilowatts: Kilowatts) -> Power { i128(kilowatts.units) * (kilowatt / 1000) }
 
-// Whether `cooler` stands for `unit`, and begins with the first step that's wholly after its delay.
+// Whether `cooler` stands for `unit`, begins with the first step that's wholly after its delay, and
+// ends with the last that's wholly before it runs out, if it does.
 spec fn stands_for(cooler: Cooler, unit: Unit, steps_per_second: Int) -> Bool {
-  delay_ms = if unit.duty is :standby(delay) { delay.units } else { 0 }
+  delay_ms = if unit.duty is :standby(delay, _) { delay.units } else { 0 }
+  ends_on_time = if unit.duty is :standby(_, some(lasts)) {
+    cooler.end_step is some(end_step)
+      and end_step * 1000 <= (delay_ms + lasts.units) * steps_per_second < (end_step + 1) * 1000
+  } else {
+    cooler.end_step is none
+  }
+
   cooler.zone == unit.zone
     and cooler.capacity == unit.capacity.units * 1_000_000_000_000  // Watts, as picowatts.
     and (cooler.first_step - 1) * 1000 < delay_ms * steps_per_second <= cooler.first_step * 1000
+    and ends_on_time
 }
 
 spec fn watts_in(racks: [Rack], zone: Int) -> Int {
@@ -89,17 +98,17 @@ spec fn running_watts(units: [Unit], zone: Int) -> Int {
 }
 
 // Whether the unit at position `at` cools in `step`, after `supply` has failed. It does so in every
-// step that begins once its whole wait is over.
+// step that begins once its whole wait is over, and ends by the time that it runs out.
 spec fn cools_in(step: Int, steps_per_second: Int, unit: Unit, at: Int, supply: Supply) -> Bool {
-  if not supply.units.any(fed => fed == at) {
-    :standby(delay) = unit.duty else return true
-    return delay.units * steps_per_second <= step * 1000
-  }
-
-  outage = supply.outage else return false
+  is_cut_off = supply.units.any(fed => fed == at)
+  if is_cut_off and supply.outage is none { return false }
+  outage_ms = if is_cut_off and supply.outage is some(outage) { outage.units } else { 0 }
   match unit.duty {
-    :running(restart) => (outage.units + restart.units) * steps_per_second <= step * 1000
-    :standby(delay) => (outage.units + delay.units) * steps_per_second <= step * 1000
+    :running(restart) =>
+      not is_cut_off or (outage_ms + restart.units) * steps_per_second <= step * 1000
+    :standby(delay, none) => (outage_ms + delay.units) * steps_per_second <= step * 1000
+    :standby(delay, some(lasts)) => (outage_ms + delay.units) * steps_per_second <= step * 1000
+      and (step + 1) * 1000 <= (outage_ms + delay.units + lasts.units) * steps_per_second
   }
 }
 
@@ -267,7 +276,20 @@ fn coolers_of(room: Room, failed: Failed, steps_per_second: Size) -> List<Cooler
 
     // A wait that ends partway through a step is rounded up, so that a unit never starts early.
     first_step = (wait.units * steps_per_second).ceil_div(1000)
-    coolers.push(Cooler { zone: unit.zone, capacity: power_of(unit.capacity), first_step })
+
+    // Its end counts from its exact start, and is rounded down, so that it never stops late.
+    end_step = if unit.duty is :standby(_, some(lasts)) {
+      ((wait + lasts).units * steps_per_second).floor_div(1000)
+    } else {
+      none
+    }
+
+    coolers.push(Cooler {
+      zone: unit.zone,
+      capacity: power_of(unit.capacity),
+      first_step,
+      end_step,
+    })
   }
 
   coolers
@@ -276,11 +298,11 @@ fn coolers_of(room: Room, failed: Failed, steps_per_second: Size) -> List<Cooler
 // How long the unit at position `at` waits before it cools, or none if it never does.
 fn seconds_without_cooling(room: Room, failed: Failed, at: Size) -> Thousandths? {
   match (failed, room.units[at].duty) {
-    (:nothing, :standby(_)) => none  // Only a failure starts the standbys.
+    (:nothing, :standby(_, _)) => none  // Only a failure starts the standbys.
     (:unit(stopped), _) if stopped == at => none
-    (:supply(cut), :running(wait) | :standby(wait)) if room.supplies[cut].units.has(at) =>
+    (:supply(cut), :running(wait) | :standby(wait, _)) if room.supplies[cut].units.has(at) =>
       (try room.supplies[cut].outage) + wait
-    (_, :standby(delay)) => delay
+    (_, :standby(delay, _)) => delay
     (_, :running(_)) => 0
   }
 }

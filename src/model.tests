@@ -1,3 +1,4 @@
+import ./heat
 import ./room_file
 
 fn room_with(lines: Str) -> Room {
@@ -87,6 +88,39 @@ test "an outage and a restart are added up before they're rounded" {
 
 test "a total wait may be longer than any one number in a file" {
   expect starts_after("supply mains outage=1000000s")[2] == (7, 10_000_900)
+}
+
+// Returns which of the first 100 steps have cooling from a standby with these times.
+fn steps_cooled(times: Str, failed: Failed = :unit(0), other_lines: Str = "") -> List<Int> {
+  room = room_with("""
+    zone east start=22C mass=60kJ/K
+    standby tank zone=east capacity=7kW {times}
+    {other_lines}
+    """)
+  model = Model.for_trial(room, failed)
+  List.filled_by(100, step => Int(step)).filter(step => heat.capacities(model, step)[1] > 0)
+}
+
+test "a standby cools in the steps that lie wholly between its exact start and end" {
+  expect steps_cooled("delay=0.2s lasts=0.3s") == [2, 3, 4]
+  expect steps_cooled("delay=0.2s lasts=0.299s") == [2, 3]
+  expect steps_cooled("delay=0.05s lasts=0.2s") == [1]
+  expect steps_cooled("delay=0.05s lasts=0.15s") == [1]
+  expect steps_cooled("delay=0.05s lasts=0.149s") == []
+  expect steps_cooled("delay={each("0s", "0.05s", "0.5s")} lasts=0s") == []
+}
+
+test "a standby's end follows the length of the steps" {
+  twentieths = "air west east flow=10m3/s"
+  expect steps_cooled("delay=0.05s lasts=0.2s", :unit(0), twentieths) == [1, 2, 3, 4]
+}
+
+test "a standby's time counts from its start, which waits for its own supply" {
+  times = "delay=0.15s lasts=0.2s"
+  expect steps_cooled(times, :supply(0), "supply mains outage=3.05s") == [32, 33]
+  expect steps_cooled(times, :supply(0), "supply feed first outage=3.05s") == [2]
+  expect steps_cooled(times, :supply(0), "supply mains") == []
+  expect steps_cooled(times, :nothing) == []
 }
 
 fn model_with_duct(mass: Str) -> Model {

@@ -167,7 +167,12 @@ test "a room is called safe just when it is, with nothing failed and after each 
   var room = room_of(zones, units, supplies[..count])
   room.units[0].duty = :running(0)  // A file has to have one.
   for at in 0..3 {
-    room.units.push(Unit { name: "spare", zone: at, capacity: 99, duty: :standby(Seconds(delay)) })
+    room.units.push(Unit {
+      name: "spare",
+      zone: at,
+      capacity: 99,
+      duty: :standby(Seconds(delay), none),
+    })
   }
 
   trials = study.run_trials(room, 70)

@@ -19,8 +19,9 @@ pub data Zone {
 // Two zones swap this much air, in each direction.
 pub data Airflow { from: Size, to: Size, flow: CubicMetersPerSecond }
 
-// A running unit takes `restart` to cool again, once a supply that it needs is back.
-pub type Duty = running(restart: Seconds) | standby(delay: Seconds)
+// A running unit takes `restart` to cool again, once a supply that it needs is back. A standby
+// cools for `lasts` once it has started, or for good if that's none.
+pub type Duty = running(restart: Seconds) | standby(delay: Seconds, lasts: Seconds?)
 
 pub data Unit { name: Text, zone: Size, capacity: Kilowatts, duty: Duty }
 pub data Rack { name: Text, zone: Size, heat: Kilowatts, limit: Celsius }

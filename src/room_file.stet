@@ -100,15 +100,20 @@ fn read_airflow(entry: Entry, index: ZoneIndex) -> Airflow {
 
 fn read_unit(entry: Entry, index: ZoneIndex) -> Unit {
   is_standby = entry.kind == "standby"
-  entry.allow_only(["zone", "capacity", if is_standby { "delay" } else { "restart" }])
+  if is_standby {
+    entry.allow_only(["zone", "capacity", "delay", "lasts"])
+  } else {
+    entry.allow_only(["zone", "capacity", "restart"])
+  }
+
   Unit {
     name: entry.name(),
     zone: find_zone(entry, index, entry.text("zone")),
     capacity: entry.kilowatts("capacity"),
     duty: if is_standby {
-      Duty.standby(entry.seconds("delay"))
+      Duty.standby(entry.seconds("delay"), entry.optional_seconds("lasts"))
     } else {
-      Duty.running(if entry.has("restart") { entry.seconds("restart") } else { 0 })
+      Duty.running(entry.optional_seconds("restart") else 0)
     },
   }
 }
@@ -116,7 +121,7 @@ fn read_unit(entry: Entry, index: ZoneIndex) -> Unit {
 fn read_supply(entry: Entry, units: [Unit], index: UnitIndex) -> Supply {
   entry.allow_only(["outage"])
   (name, unit_names) = entry.name_and_others()
-  outage = if entry.has("outage") { entry.seconds("outage") } else { none }
+  outage = entry.optional_seconds("outage")
   if unit_names.is_empty() { return Supply { name, units: index.values(), outage } }
 
   var fed = Set<Size>()
@@ -126,7 +131,7 @@ fn read_supply(entry: Entry, units: [Unit], index: UnitIndex) -> Supply {
     fed.add(unit)
   }
 
-  if fed.all(unit => units[unit].duty is :standby(_)) {
+  if fed.all(unit => units[unit].duty is :standby(_, _)) {
     fail entry.mistake("supply {name} names only standbys, and needs a running unit")
   }
 

@@ -21,7 +21,7 @@ test "reads every kind of line" {
     airflows: [Airflow { from: 0, to: 1, flow: 0.472 }],
     units: [
       Unit { name: "crac-1", zone: 1, capacity: 60, duty: :running(0) },
-      Unit { name: "crac-2", zone: 0, capacity: 40, duty: :standby(90) },
+      Unit { name: "crac-2", zone: 0, capacity: 40, duty: :standby(90, none) },
     ],
     supplies: [Supply { name: "feed-a", units: [1, 0], outage: 30.5 }],
     racks: [Rack { name: "a1", zone: 0, heat: 12.5, limit: 27 }],
@@ -82,7 +82,8 @@ test "reads back any room that's written, wherever its zones' lines are" (
     fields = "u{at} zone=z{unit.zone} capacity={unit.capacity}kW"
     other_lines += match unit.duty {
       :running(restart) => "unit {fields} restart={restart}s\n"
-      :standby(delay) => "standby {fields} delay={delay}s\n"
+      :standby(delay, none) => "standby {fields} delay={delay}s\n"
+      :standby(delay, some(lasts)) => "standby {fields} delay={delay}s lasts={lasts}s\n"
     }
   }
 
@@ -192,6 +193,16 @@ test "refuses a mistake in a supply" {
   expect refusal("supply feed-b outage=1000000.001s") == "outage= must be 0s to 1000000s"
   expect refusal("supply feed-b outage=5m")
     == "outage= needs a number of up to 3 decimal places, followed by s"
+}
+
+test "refuses a mistake in how long a standby lasts" {
+  standby = "standby s zone=west capacity=1kW"
+  expect refusal("unit u zone=west capacity=1kW lasts=300s") == "unit has no field lasts="
+  expect refusal("{standby} lasts=300s") == "standby needs delay="
+  expect refusal("{standby} delay=5s lasts={each("-1s", "1000000.001s")}")
+    == "lasts= must be 0s to 1000000s"
+  expect refusal("{standby} delay=5s lasts={each("", "300", "5m", "0.0001s")}")
+    == "lasts= needs a number of up to 3 decimal places, followed by s"
 }
 
 test "refuses a number that's malformed, or in another unit" {

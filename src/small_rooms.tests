@@ -47,7 +47,7 @@ pub fn room_of(
       zone: unit.zone,
       capacity: Kilowatts(3 * unit.capacity),
       duty: if unit.delay is some(delay) {
-        Duty.standby(Seconds(4 * delay))
+        Duty.standby(Seconds(4 * delay), none)
       } else {
         Duty.running(Seconds(3 * unit.restart))
       },

@@ -48,12 +48,17 @@ fn is_cooling(room: Room, failed: Failed, at: Size, seconds: F64) -> Bool {
     since_return = seconds - F64(outage)
     return match room.units[at].duty {
       :running(restart) => since_return >= F64(restart)
-      :standby(delay) => since_return >= F64(delay)
+      :standby(delay, lasts) => is_within(since_return - F64(delay), lasts)
     }
   }
 
-  :standby(delay) = room.units[at].duty else return true
-  failed is not :nothing and seconds >= F64(delay)
+  :standby(delay, lasts) = room.units[at].duty else return true
+  failed is not :nothing and is_within(seconds - F64(delay), lasts)
+}
+
+fn is_within(since_start: F64, lasts: Seconds?) -> Bool {
+  has_run_out = lasts is some(length) and since_start >= F64(length)
+  since_start >= 0.0 and not has_run_out
 }
 
 // The spec's words in plain floats, with a step of its own. Returns the zones' temperatures at each

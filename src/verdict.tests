@@ -23,6 +23,24 @@ test "a rack is safe once its standby has started, and not before" {
   expect verdicts(room, 61s) == [:safe]
 }
 
+test "a rack isn't safe while it depends on a standby that will run out" {
+  room = "{closet}\nstandby tank zone=closet capacity=20kW delay=0s lasts=600s"
+  expect verdicts(room, each(1s, 599s, 600s)) == [:not_shown_safe]
+  expect verdicts(room, 601s) == [:still_warming]
+  expect verdicts(room, 1h) == [:overheats(Crossing { step: 9001, time: 900s })]
+}
+
+test "a rack is safe once lasting cooling has started, though a standby has yet to run out" {
+  room = """
+    {closet}
+    standby tank zone=closet capacity=20kW delay=0s lasts=600s
+    standby spare zone=closet capacity=10kW delay=120s
+    """
+  expect verdicts(room, 119s) == [:not_shown_safe]
+  expect verdicts(room, each(120s, 600s, 1h)) == [:safe]
+  expect verdicts(room.replace("capacity=10kW", "capacity=9.999kW"), 300s) == [:not_shown_safe]
+}
+
 test "a rack that has cooled down again still overheated" {
   room = "{closet}\nstandby spare zone=closet capacity=90kW delay=301s"
   expect verdicts(room, 1h) == [:overheats(Crossing { step: 3001, time: 300s })]
