@@ -14,7 +14,7 @@ pub data SomeZone {
   limit: Small,
 }
 
-pub data SomeUnit { zone: Place, capacity: Small, delay: Small?, restart: Small }
+pub data SomeUnit { zone: Place, capacity: Small, delay: Small?, lasts: Small?, restart: Small }
 pub data SomeSupply { feeds: [Bool; 3], outage: Small? }
 
 pub fn room_of(
@@ -47,7 +47,7 @@ pub fn room_of(
       zone: unit.zone,
       capacity: Kilowatts(3 * unit.capacity),
       duty: if unit.delay is some(delay) {
-        Duty.standby(Seconds(4 * delay), none)
+        Duty.standby(Seconds(4 * delay), unit.lasts.map(lasts => Seconds(5 * lasts)))
       } else {
         Duty.running(Seconds(3 * unit.restart))
       },

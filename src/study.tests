@@ -2,7 +2,7 @@ import ./room { Airflow, Celsius, CubicMetersPerSecond, Duty, KilojoulesPerDegre
 import ./room { Seconds, Supply, Unit, Zone }
 import ./room_file
 import ./run { Crossing }
-import ./small_rooms { Place, SomeSupply, SomeUnit, SomeZone, room_of }
+import ./small_rooms { Place, Small, SomeSupply, SomeUnit, SomeZone, room_of }
 
 test "each running unit fails alone, and racks come in the order they overheat" {
   room = room_file.parse("""
@@ -139,6 +139,30 @@ test "each supply is failed once, and changes nothing in the other runs" (
     == run_trials(room_of(zones, units, supplies[1..]), 60).last()?.findings
 }
 
+test "a rack that's called safe while tanks are cooling doesn't overheat once they've run out" (
+  zones: [SomeZone; 3],
+  units: [SomeUnit; 3],
+  seconds_left: Small,
+) {
+  set_time_limit(120s)
+  var room = room_of(zones, units)
+  room.units[0].duty = :running(0)  // A file has to have one.
+  duty = Duty.standby(0, Seconds(20 + seconds_left))
+  for at in 0..3 {
+    room.units.push(Unit { name: "tank", zone: at, capacity: 99, duty })
+  }
+
+  longer = run_trials(room, 300)
+  for at, trial in run_trials(room, 20) {
+    safe = trial.findings
+      .filter(finding => finding.outcome.verdict is :safe)
+      .map(finding => finding.rack)
+    for later in longer[at].findings {
+      if safe.has(later.rack) { expect later.outcome.verdict is not :overheats(_) }
+    }
+  }
+}
+
 // The proofs would let a rack be undecided for ever, so this asks that an ordinary room is settled.
 test "a room with cooling to spare is shown safe, wherever its units are" (
   some_zones: [SomeZone; 3],
@@ -155,6 +179,7 @@ test "a room with cooling to spare is shown safe, wherever its units are" (
     zone,
     capacity: 12,
     delay: none,
+    lasts: none,
     restart: 0,
   }))
 

@@ -41,3 +41,13 @@ expect_equal "$(grep -c '^r[0-9]' out)" 222000
 # seconds. The units are back at 90, when it's 29.2C, so three racks in each zone overheat.
 expect_equal "$(head -n 1 out)" 'Worst case: r0-0 overheats 1m 02s after supply mains fails.'
 expect_equal "$(grep '^supply mains' out | tr -s ' ')" 'supply mains r0-0 1m 02s 300 0 1700'
+
+# The first room again, with a tank in each zone. It holds the zone at 22C until it runs out, and so
+# puts every crossing off by its five minutes.
+awk 'BEGIN {
+  for (z = 0; z < 100; z++) print "standby t" z " zone=z" z " capacity=160kW delay=0s lasts=300s"
+}' | cat grid.room - > tanks.room
+code=0
+"$PROGRAM" tanks.room --for 10m > out || code=$?
+expect_equal "$code" 1
+expect_equal "$(head -n 1 out)" 'Worst case: r0-0 overheats 6m 35s after u0 fails.'
