@@ -174,6 +174,20 @@ pub fn Model.for_trial(room: Room, failed: Failed) -> Model {
     }
   }
 
+  // A standby that runs out cools in just the steps that lie wholly between its start and its end.
+  // So it's never credited with more time than it has.
+  claim if succeeds and failed is :unit(stopped) {
+    every at, unit in room.units.without(stopped) {
+      if unit.duty is :standby(delay, some(lasts)) {
+        every step: Size {
+          physics.is_cooling(result.coolers[at], step)
+            == (delay.units * result.steps_per_second <= step * 1000
+              and (step + 1) * 1000 <= (delay.units + lasts.units) * result.steps_per_second)
+        }
+      }
+    }
+  }
+
   // With nothing failed, a zone has its running units' capacity at every step, and no standby's.
   claim if succeeds and failed is :nothing {
     every zone in 0..room.zones.size {
@@ -184,8 +198,8 @@ pub fn Model.for_trial(room: Room, failed: Failed) -> Model {
     }
   }
 
-  // After a supply fails, a zone has no capacity from a unit that's waiting, and all of the
-  // others'.
+  // After a supply fails, a zone has no capacity from a unit that's waiting or has run out, and all
+  // of the others'.
   claim if succeeds and failed is :supply(cut) {
     every zone in 0..room.zones.size {
       every step: Size {
