@@ -34,7 +34,7 @@ The first run prints:
 |-|-|
 | `OVERHEATS` | Its zone went over the rack's limit, however briefly. |
 | `undecided: still warming` | It's within its limit so far, but its zone was warming when the run ended. |
-| `undecided: may warm later` | It isn't warming now, but it couldn't be shown to stay within its limit, as when a neighbor's heat is on its way. |
+| `undecided: may warm later` | It isn't warming now, but it couldn't be shown to stay within its limit, as when a neighbor's heat is on its way, or it depends on a standby that will run out. |
 | `safe` | It wasn't warming when the run ended, and would stay within its limit however long the run. It may still warm later, past the peak that's shown. |
 
 The room is also followed with nothing failed, from the same temperatures and for as long. Every
@@ -77,11 +77,22 @@ several supplies, and needs them all.
   unit that fails by itself never comes back.
 - A standby on the supply counts its delay from the supply's return, so it never starts if there's
   none.
-- Other units behave as in any failure. A standby that has started keeps running.
+- Other units behave as in any failure. A standby that has started keeps running, unless it runs
+  out.
 
 These runs follow the units' in the report, as the row `supply mains` and the table
 `If supply mains fails for 30s:`, and count just as they do. If the file has a supply, the all-clear
 reads `Every rack is safe, whichever unit or supply fails.`
+
+## Standbys that run out
+    standby tank zone=hall capacity=60kW delay=20s lasts=300s
+
+This one cools from 20s to 320s after a failure, in the steps that lie wholly between the two. Its
+time runs down whether or not its zone needs the cooling. Each run begins with it full, and nothing
+refills it.
+
+A rack is never called safe on the strength of such a standby. If the run ends while the rack still
+depends on one, it's undecided, and a longer `--for` shows what happens next.
 
 ## The model
 Each zone has one temperature, which is also its racks' inlet temperature. Racks give off their full
@@ -107,13 +118,15 @@ src/physics.stet defines. For every room:
 - With nothing failed, each zone has the capacity of all its running units at every step, and none
   from a standby.
 - Heat that leaves one zone through shared air arrives in another, exactly. In each step the room
-  keeps all of its racks' heat, apart from what the units that have started can remove.
+  keeps all of its racks' heat, apart from what the units that are cooling can remove.
 - A standby unit gives no cooling before its delay has passed, and a unit that fails by itself gives
   none.
 - A unit on a failed supply, running or standby, gives no cooling until the outage and then its own
   restart or delay have passed, and never if the supply doesn't come back. It has its full capacity
-  in every step that begins then or later. Running units that aren't on the supply have theirs
-  throughout, and standbys after their delay.
+  in every step that begins then or later, unless it runs out. Running units that aren't on the
+  supply have theirs throughout, and standbys after their delay, unless they run out.
+- After a unit or a supply fails, a standby with `lasts=` has its full capacity in every step that
+  lies wholly between its exact start and end, and gives no cooling in any other.
 - A rack gets the verdict "overheats" exactly when it's over its limit at the start or after some
   step of the run, even if returning units then cool it. Its time is the moment in the first such
   step when it reaches the limit, taking the rise during the step as steady, and rounded down to a
@@ -122,9 +135,9 @@ src/physics.stet defines. For every room:
   overheats. Its temperature at the end is that of the last step.
 - A rack that gets the verdict "safe" wasn't warming in the last step by more than rounding can
   explain, which is always under a ten-thousandth of a degree an hour.
-- A rack that gets the verdict "safe" is never over its limit, in a run of any length. The search
-  behind this verdict is checked on every call, and the proof is that the check is enough. That the
-  search succeeds in ordinary rooms is only tested.
+- A rack that gets the verdict "safe" is never over its limit, in a run of any length, even after
+  standbys have run out. The search behind this verdict is checked on every call, and the proof is
+  that the check is enough. That the search succeeds in ordinary rooms is only tested.
 - Each run's results have every rack once: those that overheat, soonest first, then the
   undecided, then the safe.
 - The headline names the rack with the soonest crossing of all, and the unit or supply that
