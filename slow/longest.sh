@@ -16,6 +16,7 @@ air light heavy flow=0.001m3/s
 air heavy windy flow=100000m3/s
 unit crac zone=light capacity=1000000kW
 standby spare zone=windy capacity=1000000kW delay=1000000s
+standby tank zone=windy capacity=1000000kW delay=1000000s lasts=1000000s
 rack a zone=light heat=1000000kW limit=1000C
 rack b zone=heavy heat=1000000kW limit=1000C
 rack c zone=sealed heat=1000000kW limit=-100C
