@@ -107,58 +107,74 @@ judged either way. That error is roughly a hundredth of a degree. It's more wher
 air across a wide gap in temperature, such as 0.04 degrees across a gap of 20.
 
 ## What's proved, and what's tested
-The proofs begin with the room as it was read, and are about the stepped simulation that
-src/physics.stet defines. For every room:
-- The room is run once with nothing failed. Then every running unit is failed once, in the order of
-  the file, and no standby is. Then every supply is failed once, in the order of the file. Each run
-  lasts as long as `--for` asks, and each rack is held against its own zone and limit.
-- What's simulated is the room: every zone's temperatures and mass, every airflow, and every rack's
-  heat, once and in its own zone. After a unit fails, every other unit is there. A step is short
-  enough to exchange no more than a hundredth of a zone's heat.
-- With nothing failed, each zone has the capacity of all its running units at every step, and none
-  from a standby.
-- Heat that leaves one zone through shared air arrives in another, exactly. In each step the room
-  keeps all of its racks' heat, apart from what the units that are cooling can remove.
-- A standby unit gives no cooling before its delay has passed, and a unit that fails by itself gives
-  none.
-- A unit on a failed supply, running or standby, gives no cooling until the outage and then its own
-  restart or delay have passed, and never if the supply doesn't come back. It has its full capacity
-  in every step that begins then or later, unless it runs out. Running units that aren't on the
-  supply have theirs throughout, and standbys after their delay, unless they run out.
-- After a unit or a supply fails, a standby with `lasts=` has its full capacity in every step that
-  lies wholly between its exact start and end, and gives no cooling in any other.
-- A rack gets the verdict "overheats" exactly when it's over its limit at the start or after some
-  step of the run, even if returning units then cool it. Its time is the moment in the first such
-  step when it reaches the limit, taking the rise during the step as steady, and rounded down to a
-  microsecond.
-- A rack's peak is its zone's highest temperature of the run, and is over its limit exactly when it
+The proofs are about the stepped simulation that src/physics.stet defines. They begin with the room
+as it was read, and cover the runs that finish. Every run starts from the file's temperatures, so
+"safe" says nothing of a failure that comes after the room has drifted warmer.
+
+These are proved for every room.
+
+What's simulated:
+- The room is run once with nothing failed, then once for each running unit, and then once for each
+  supply, in the order of the file. No standby is failed by itself. Each run lasts as long as
+  `--for` asks.
+- Every run has each zone's temperatures and mass, every airflow, and each rack's heat, once and in
+  its own zone. Each rack is held against its own zone's temperature and its own limit.
+- Heat that leaves one zone through shared air arrives in another, exactly. Only the units that are
+  cooling take heat out of the room, and never more than their capacity.
+- In one step, shared air takes a zone no more than a hundredth of the way to its neighbors'
+  temperature.
+
+Which units cool:
+- With nothing failed, every running unit has its full capacity throughout, and no standby cools.
+- A unit that fails by itself gives no cooling. A running unit that's neither failed nor on the
+  failed supply has its full capacity throughout.
+- After a failure, a standby waits for its delay. A unit on the failed supply, running or standby,
+  waits for the outage and then for its restart or delay, or for good if the supply never comes
+  back.
+- A unit gives no cooling while it waits. It has its full capacity in every step that begins once
+  the wait is over, unless it runs out.
+- After a failure, a standby with `lasts=` has its full capacity in every step that lies wholly
+  between its start and its end, and gives no cooling in any other.
+
+Each rack's result:
+- A rack "overheats" exactly when it's over its limit at the start or after some step, even if it
+  then cools down. Its time is when it first passes the limit, to the microsecond, rounded down. The
+  rise during a step is taken as steady.
+- Its peak is its zone's highest temperature of the run, and is over its limit exactly when it
   overheats. Its temperature at the end is that of the last step.
-- A rack that gets the verdict "safe" wasn't warming in the last step by more than rounding can
-  explain, which is always under a ten-thousandth of a degree an hour.
-- A rack that gets the verdict "safe" is never over its limit, in a run of any length, even after
-  standbys have run out. The search behind this verdict is checked on every call, and the proof is
-  that the check is enough. That the search succeeds in ordinary rooms is only tested.
-- Each run's results have every rack once: those that overheat, soonest first, then the
-  undecided, then the safe.
-- The headline names the rack with the soonest crossing of all, and the unit or supply that
-  failed, if any. It names neither if a rack crosses as soon with nothing failed, and a tie between
-  failures goes to the earlier one. It says that every rack is safe exactly when that's so, with
-  nothing failed and after each failure of a unit or a supply.
+- A "safe" rack wasn't warming in the last step, apart from rounding, which is always under a
+  ten-thousandth of a degree an hour.
+- A "safe" rack would stay within its limit in a run of any length, even after standbys have run
+  out. The program searches for temperatures that the zones can never pass, and checks what it finds
+  every time. The proof is that this check is enough.
+
+The conclusion:
+- Each run's results have every rack once: those that overheat, soonest first, then the undecided,
+  then the safe.
+- The headline names the rack that overheats soonest in any run, and what failed in that run. A tie,
+  to the microsecond, goes to the earlier run. So no failure is blamed if a rack overheats as soon
+  with nothing failed.
+- The headline says that every rack is safe exactly when every rack's result is "safe" in every run.
 - The exit code is 0, 1 or 3 only once the whole report has been printed, and then it follows the
-  verdicts as described above. (`--help` exits with 0 too.)
+  results as described above. (`--help` exits with 0 too.)
 
 These are only tested:
 - Reading the file and the command line, and the errors for them. That includes which units a supply
-  feeds, as when it names none. Generated rooms are written out and read back. The rule for too
-  little mass is proved of each run, but that the command refuses a well-formed room for nothing
-  else is only tested.
-- How closely the steps follow continuous time: within 1% of an exact solution's time, and 0.06
-  degrees of a separate simulation.
-- The report's tables and their headings, when it shows the run with nothing failed, its warning
-  that the room overheats even then, and the rounding and wording of every time and temperature, the
-  headline's too. Generated reports are read back and compared with the results.
+  feeds. Generated rooms are written out and read back.
+- That a rack in no danger is called "safe", and isn't left undecided. This is tested on rooms with
+  cooling to spare. With none to spare, a rack may stay undecided however long the run.
+- That a well-formed room is refused only if a zone has under 0.12kJ/K of mass for each m3/s that it
+  shares.
+- How closely the steps follow continuous time. In one two-zone room, the time is within 1% of the
+  exact solution's. In generated three-zone rooms, a minute's temperatures are within 0.06 degrees
+  of a separate simulation's. Other rooms may be further off.
+- How the results are printed: the tables and their headings, when the run with nothing failed is
+  shown, the warning that the room overheats even then, and the rounding and wording of every time
+  and temperature, the headline's too. Generated reports are read back and compared with the
+  results.
 - The exit codes for a report that can't be written.
+- That the arithmetic doesn't overflow, at the ends of each number's range. An overflow would stop
+  the program, and not give a wrong answer.
 
-The proofs cover runs that finish. Arithmetic is checked for overflow at run time, and is tested at
-the ends of each number's range. The proofs also take it from Stet's library that doing the
-runs on several cores gives the same results as doing them in turn.
+The proofs take it from Stet's library that doing the runs on several cores gives the same results
+as doing them in turn.
