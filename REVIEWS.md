@@ -81,3 +81,58 @@ false all-clear.
          rack rc zone=c heat=36kW limit=22C
 6. **Is one light zone worth ten times the wait?** Adding a duct of 36kJ/K that shares 30m3/s took
    the 2,000-rack room from 17 s to 167 s, with the same headline.
+
+## 2027-01-06, a second review, of d5f7082
+No new bug. The code is as it was for the first review, and its bug is still there.
+
+### What I tried
+- 2,000 one-zone rooms with a power cut, a restart and a tank, against the exact solution. Every
+  crossing's time, peak and last temperature matched as printed.
+- 500 random rooms, some below 0C and with waits to the millisecond, against altered copies of
+  themselves. Shuffling the lines or adding a tank with `lasts=0s` changed no rack's row, and a
+  working tank raised no peak. From `--for 1s` to `3h`, no crossing moved and no safe rack
+  overheated. Some went from safe to still warming, as README.md allows.
+- 1,000 rooms that mix the ends of every number's range. None panicked.
+- Chains of 5 and 20 zones with one watt to spare. All were shown safe at 240h.
+- The 38 cases given so far, with those of earlier tickets. Their reports and exit codes match.
+- The example cut short at every byte, slips in a supply's line, and names that look alike.
+- Rooms with many zones or units (question 9).
+
+A first sitting of this review was cut off. Its notes report no bug from odd paths, a slow FIFO,
+nonblocking pipes, one core against four, or signals during a run. I didn't repeat those.
+
+### For the owner to decide
+These go on from the six above. Note that earlier tickets accepted the rules behind questions 1, 2,
+3 and 6, and the first tie in 5.
+
+7. **Should a supply's name be allowed to hold `:` or `,`?** In the first review's `hall.room`,
+   `supply feed-a:crac-1 crac-2` and `supply feed-a,crac-1, crac-2` both feed crac-2 alone, and get
+   a false all-clear. With spaces, the rack overheats in 5m 00s. README.md allows this, but the harm
+   is that of the bug, and refusing odd spaces wouldn't stop it. Nor does the report say which units
+   a supply fed, so none of these slips is easy to see.
+
+   Names that only look alike do the same harm. `supply f crac-1` and then `supply f crac-2` are
+   refused as a repeat. With a zero-width or no-break space after one `f`, they're two supplies, and
+   get the all-clear. So do the two Unicode spellings of `réseau`.
+8. **Should README.md's size for the error of stepping cover rounded waits?** It says roughly a
+   hundredth of a degree, or more where zones share air. Here there's no shared air, and the standby
+   takes over just as the tank ends, so the exact answer is 22C throughout:
+
+       zone cab start=22C mass=3kJ/K
+       unit u zone=cab capacity=40kW
+       standby tank zone=cab capacity=40kW delay=0s lasts=30.25s
+       standby s zone=cab capacity=40kW delay=30.25s
+       rack a zone=cab heat=30kW limit=22.9C
+
+   Neither cools in the step of the handover, as the ticket asks, so the peak is 23.00C and `a`
+   overheats. It gets the all-clear with 30.2s for both times, or if the file also has two
+   unconnected 60kJ/K zones that share 10m3/s, since they shorten the step. This errs on the side of
+   caution.
+9. **Are rooms of several hundred units meant to be quick?** The time grows with the square of the
+   room, and nothing is printed meanwhile. These are for the default 4h, on four cores:
+
+   | Room | Time |
+   |-|-|
+   | A grid of 100 zones, each with a unit | 12 s |
+   | A grid of 400 | 148 s |
+   | One zone with 500 units, which never leaves 22C | 31 s |
