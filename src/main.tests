@@ -847,6 +847,75 @@ test "a neighbor's cooling can take over from a standby that has run out" with s
   })
 }
 
+const drifting_row = """
+  zone hall start=22C mass=600kJ/K
+  zone row start=22C mass=600kJ/K
+  air hall row flow=4m3/s
+  unit crac zone=hall capacity=40kW
+  standby spare zone=hall capacity=40kW delay=180s
+  rack a zone=row heat=20kW limit=27C
+  """
+
+test "an all-clear names a zone that warms with nothing failed" with scenarios {
+  expected = """
+    Every rack is safe, whichever unit fails.
+    Each failure was followed for 4h 00m 00s.
+    With nothing failed, zone row warms from 22.00C to 26.17C, so a later failure may be worse.
+
+    Failed unit  First to overheat  After  Overheat  Undecided  Safe
+    crac         -                      -         0          0     1
+
+    If crac fails:
+    Rack  Zone   Limit    Peak  At end  Result
+    a     row   27.00C  26.34C  26.17C  safe
+
+    """
+  with_tool(() => {
+    expect run_command("-", input: drifting_row) == CommandResult { stdout: expected }
+  })
+}
+
+test "each zone that gains over 0.1C is named, with racks or without" with scenarios {
+  room = """
+    zone west start=22C setpoint=24C mass=600kJ/K
+    zone void start=23.89C mass=10kJ/K
+    zone east start=22C setpoint=22.1C mass=600kJ/K
+    zone duct start=25C mass=10kJ/K
+    air west void flow=0.5m3/s
+    air west duct flow=0.5m3/s
+    unit crac-1 zone=west capacity=20kW
+    unit crac-2 zone=east capacity=20kW
+    standby spare zone=west capacity=20kW delay=60s
+    rack a zone=west heat=10kW limit=27C
+    rack b zone=east heat=7kW limit=27C
+    """
+  expected = """
+    Worst case: b overheats 7m 08s after crac-2 fails.
+    Each failure was followed for 30m 00s.
+    With nothing failed, zone west warms from 22.00C to 24.00C, so a later failure may be worse.
+    With nothing failed, zone void warms from 23.89C to 24.00C, so a later failure may be worse.
+
+    Failed unit  First to overheat   After  Overheat  Undecided  Safe
+    crac-1       -                       -         0          0     2
+    crac-2       b                  7m 08s         1          0     1
+
+    If crac-1 fails:
+    Rack  Zone   Limit    Peak  At end  Result
+    a     west  27.00C  24.00C  24.00C  safe
+    b     east  27.00C  22.10C  22.10C  safe
+
+    If crac-2 fails:
+    Rack  Zone   Limit    Peak  At end  Result
+    b     east  27.00C  43.00C  43.00C  OVERHEATS after 7m 08s
+    a     west  27.00C  24.00C  24.00C  safe
+
+    """
+  with_tool(() => {
+    expect run_command("- --for 30m", input: room)
+      == CommandResult { exit_code: 1, stdout: expected }
+  })
+}
+
 const readme: [u8] = embed "../README.md"
 const hall: [u8] = embed "../examples/hall.room"
 
