@@ -182,6 +182,46 @@ test "a room is called safe just when it is, with nothing failed and after each 
   expect (conclusion(trials) is :all_safe) == is_safe
 }
 
+// Each zone's last temperature with nothing failed, as a rack that gives off no heat would find it.
+fn probe_zones(room: Room, seconds: Int) -> List<Temperature> {
+  probes = List.filled_by(room.zones.size, zone => Rack { name: "probe", zone, heat: 0, limit: 0 })
+  findings = ordinary_day(Room { ..room, racks: probes + room.racks }, seconds)
+  findings.sorted_by(finding => finding.rack)[..probes.size].map(finding => finding.outcome.at_end)
+}
+
+test "a report has the run with nothing failed, or else names just the zones that warm in it" (
+  zones: [SomeZone; 3],
+  units: [SomeUnit; 3],
+  has_rack: [Bool; 3],
+  length: Small,
+) {
+  set_time_limit(120s)
+
+  // The first zone is held at its start, so that many rooms are safe while the other zones drift.
+  var room = room_of(zones, units)
+  room.zones[0].setpoint = room.zones[0].start
+  room.units.push(Unit { name: "large", zone: 0, capacity: 200, duty: :running(0) })
+  room.units.push(Unit { name: "spare", zone: 0, capacity: 200, duty: :standby(1, none) })
+  room.racks.retain(rack => rack.zone == 0 or has_rack[rack.zone])
+
+  seconds = 1 + length * length
+  var warnings = List<Text>()
+  for at, at_end in probe_zones(room, seconds) {
+    zone = room.zones[at]
+    if at_end <= read_temperature("{zone.start + 0.1}C") { continue }
+    rise = "zone {zone.name} warms from {zone.start}C to {temperature_text(at_end)}"
+    warnings.push("With nothing failed, {rise}, so a later failure may be worse.")
+  }
+
+  report = render(room, study.run_trials(room, seconds), seconds * 1s)
+  if report.contains("\nIf nothing fails:\n") {
+    expect not report.contains(" warms from ")
+  } else {
+    (top, _) = report.cut_text("\n\n")
+    expect top.lines()[2..].join("\n") == warnings.join("\n")
+  }
+}
+
 fn crossing_times(findings: [Finding]) -> List<Duration> {
   findings.filter_map(finding => {
     :overheats(crossing) = finding.outcome.verdict else return none
