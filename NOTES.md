@@ -31,6 +31,8 @@ None.
     out if it's a standby with `lasts=`.
 14. A standby with `lasts=` has its full capacity in every step that lies wholly between its start
     and its end, and gives no cooling in any other.
+15. An all-clear names every zone that ends the run with nothing failed more than 0.1C above its
+    start.
 
 ## Other rules that a user would notice
 - Units cool a zone no further than its setpoint, which is its starting temperature unless the file

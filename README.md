@@ -47,6 +47,17 @@ has the headline unless a failure brings a crossing sooner:
     Each failure was followed for 30m 00s.
     The room overheats even with nothing failed.
 
+Where the report leaves that run out, it still names each zone, with racks or without, that ends the
+run more than 0.1C above its `start`. That's judged before rounding, and the lines follow the
+report's second, in the order of the file:
+
+    With nothing failed, zone row warms from 22.00C to 26.17C, so a later failure may be worse.
+
+Failures begin from the file's temperatures, so this changes neither the results nor the exit code.
+To see a later failure, raise the zone's `start=`, keep its old setpoint with `setpoint=`, and run
+again. Here that's `zone row start=26.17C setpoint=22C mass=600kJ/K`. Without `setpoint=`, the
+setpoint would rise with the start.
+
 The exit code is 0 if every rack is safe in every run, 1 if any overheats, 3 if none does but some
 are undecided, 2 for a mistake in the file or the command line, and 4 if the report couldn't be
 written. If the reader closes the pipe early, as `head` may, it stops quietly with 141, like other

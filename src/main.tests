@@ -298,6 +298,7 @@ test "the run with nothing failed isn't shown if every rack is safe in it" with 
   expected = """
     Every rack is safe, whichever unit fails.
     Each failure was followed for 4h 00m 00s.
+    With nothing failed, zone closet warms from 22.00C to 23.67C, so a later failure may be worse.
 
     Failed unit  First to overheat  After  Overheat  Undecided  Safe
     crac-1       -                      -         0          0     2
@@ -872,6 +873,15 @@ test "an all-clear names a zone that warms with nothing failed" with scenarios {
     """
   with_tool(() => {
     expect run_command("-", input: drifting_row) == CommandResult { stdout: expected }
+  })
+}
+
+test "raising start= shows the later failure that was warned of" with scenarios {
+  room = drifting_row.replace("row start=22C", "row start=26.16C setpoint=22C")
+  with_tool(() => {
+    printed = run_command("-", input: room).stdout
+    expect printed.starts_with("Worst case: a overheats 1m 40s after crac fails.")
+    expect not printed.contains(" warms from ")
   })
 }
 

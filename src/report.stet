@@ -1,7 +1,7 @@
 // Words a study for the engineer: a headline, a line for each trial, and then its racks.
 import unicode
-import ./model { Failed, Temperature, degree }
-import ./room { Room }
+import ./model { Failed, Temperature, degree, temperature_of }
+import ./room { Room, Zone }
 import ./study { Trial }
 import ./verdict { Verdict }
 
@@ -29,7 +29,7 @@ fn is_all_safe(trial: Trial) -> Bool {
   trial.findings.all(finding => finding.outcome.verdict is :safe)
 }
 
-// A room that's safe with nothing failed is what the reader expects, so that goes unsaid.
+// A room that's safe with nothing failed is what the reader expects, so that gets no table.
 fn is_shown(trial: Trial) -> Bool { trial.failed is not :nothing or not is_all_safe(trial) }
 
 pub fn render(room: Room, trials: [Trial], duration: Duration) -> Text {
@@ -38,6 +38,10 @@ pub fn render(room: Room, trials: [Trial], duration: Duration) -> Text {
   var report = "{headline(room, trials)}\nEach failure was followed for {time_text(duration)}.\n"
   if trials.any(trial => trial.failed is :nothing and first_overheating(trial) is not none) {
     report += "The room overheats even with nothing failed.\n"
+  }
+
+  for trial in trials {
+    if not is_shown(trial) { report += drift_warnings(room.zones, trial.at_end) }
   }
 
   report += "\n{summary(room, trials)}"
@@ -52,6 +56,23 @@ pub fn render(room: Room, trials: [Trial], duration: Duration) -> Text {
   }
 
   report
+}
+
+// Failures begin from the file's temperatures, which flatter a zone that doesn't stay at its own.
+fn drift_warnings(zones: [Zone], at_end: [Temperature]) -> Text {
+  var warnings = ""
+  for at, zone in zones {
+    if at_end[at] > temperature_of(zone.start) + degree / 10 {
+      warnings += drift_warning(zone, at_end[at])
+    }
+  }
+
+  warnings
+}
+
+fn drift_warning(zone: Zone, at_end: Temperature) -> Text {
+  rise = "from {zone.start}C to {temperature_text(at_end)}"
+  "With nothing failed, zone {zone.name} warms {rise}, so a later failure may be worse.\n"
 }
 
 fn name_of(room: Room, failed: Failed) -> Text? {

@@ -31,6 +31,12 @@ test "a supply's heading has its outage, written like any other time" {
   expect heading(room, :supply(2)) == "If supply blink fails for 0s:"
 }
 
+test "a zone's rise is judged before it's rounded, below freezing too" {
+  zones = [Zone { name: "dock", start: -0.5, setpoint: 5, mass: 100 }]
+  expect drift_warnings(zones, [each(-9_000_000_000, -500_000_000, -400_000_000)]) == ""
+  expect drift_warnings(zones, [-399_999_999]).contains(" dock warms from -0.50C to -0.39C, ")
+}
+
 // Reads the words of a time, such as 1h 02m 03s.
 fn read_time(words: [Str]) -> Duration {
   var time = 0s
@@ -119,6 +125,8 @@ test "the tables read back as the study" (
   verdicts = ordinary_day(room, 70).map(finding => finding.outcome.verdict)
   if verdicts.any(each_one => each_one is :overheats(_)) {
     expect sections[0][2..].join("\n") == "The room overheats even with nothing failed."
+  } else if verdicts == [:safe, :safe, :safe] {
+    expect sections[0][2..].join("\n") == expected_warnings(room, 70)
   } else {
     expect sections[0].size == 2
   }
@@ -189,6 +197,18 @@ fn probe_zones(room: Room, seconds: Int) -> List<Temperature> {
   findings.sorted_by(finding => finding.rack)[..probes.size].map(finding => finding.outcome.at_end)
 }
 
+fn expected_warnings(room: Room, seconds: Int) -> Text {
+  var warnings = List<Text>()
+  for at, at_end in probe_zones(room, seconds) {
+    zone = room.zones[at]
+    if at_end <= read_temperature("{zone.start + 0.1}C") { continue }
+    rise = "zone {zone.name} warms from {zone.start}C to {temperature_text(at_end)}"
+    warnings.push("With nothing failed, {rise}, so a later failure may be worse.")
+  }
+
+  warnings.join("\n")
+}
+
 test "a report has the run with nothing failed, or else names just the zones that warm in it" (
   zones: [SomeZone; 3],
   units: [SomeUnit; 3],
@@ -205,20 +225,12 @@ test "a report has the run with nothing failed, or else names just the zones tha
   room.racks.retain(rack => rack.zone == 0 or has_rack[rack.zone])
 
   seconds = 1 + length * length
-  var warnings = List<Text>()
-  for at, at_end in probe_zones(room, seconds) {
-    zone = room.zones[at]
-    if at_end <= read_temperature("{zone.start + 0.1}C") { continue }
-    rise = "zone {zone.name} warms from {zone.start}C to {temperature_text(at_end)}"
-    warnings.push("With nothing failed, {rise}, so a later failure may be worse.")
-  }
-
   report = render(room, study.run_trials(room, seconds), seconds * 1s)
   if report.contains("\nIf nothing fails:\n") {
     expect not report.contains(" warms from ")
   } else {
     (top, _) = report.cut_text("\n\n")
-    expect top.lines()[2..].join("\n") == warnings.join("\n")
+    expect top.lines()[2..].join("\n") == expected_warnings(room, seconds)
   }
 }
 

@@ -1,7 +1,7 @@
 // Follows the room with nothing failed, and then with each running unit and each supply failed in
 // turn, and puts the racks in the order they overheat.
 import cores
-import ./model { Failed, Inlet, Model, temperature_of }
+import ./model { Failed, Inlet, Model, Temperature, temperature_of }
 import ./physics
 import ./room { Rack, Room }
 import ./verdict { Outcome, Verdict }
@@ -10,7 +10,11 @@ import ./verdict { Outcome, Verdict }
 pub data Finding { rack: Size, outcome: Outcome }
 
 // One run of the room.
-pub type Trial { pub readonly failed: Failed, pub readonly findings: List<Finding> }
+pub type Trial {
+  pub readonly failed: Failed,
+  pub readonly findings: List<Finding>,
+  pub readonly at_end: List<Temperature>,  // One for each zone.
+}
   claim is_worst_first(@findings)
 
 // Racks that overheat come first, soonest at the top, and the safe ones come last. Racks that tie
@@ -108,21 +112,22 @@ pub fn run_trials(room: Room, seconds: Int) -> List<Trial> {
 
   for at in 0..room.supplies.size { to_fail.push(:supply(at)) }
 
-  cores.map(to_fail, failed => Trial { failed, findings: run_trial(room, failed, seconds) })
+  cores.map(to_fail, failed => run_trial(room, failed, seconds))
 }
 
-fn run_trial(room: Room, failed: Failed, seconds: Int) -> List<Finding> {
+fn run_trial(room: Room, failed: Failed, seconds: Int) -> Trial {
   require failed.is_in(room)
   claim if succeeds {
-    are_findings_of(result, room.racks, Model.for_trial(room, failed), seconds)
+    are_findings_of(result.findings, room.racks, Model.for_trial(room, failed), seconds)
   }
 
-  claim if succeeds { is_worst_first(result) }
+  claim if succeeds { result.failed == failed and is_worst_first(result.findings) }
   claim fails == model.has_too_little_mass(room)
 
   simulated = Model.for_trial(room, failed)
   inlets = room.racks.map(rack => Inlet { zone: rack.zone, limit: temperature_of(rack.limit) })
-  worst_first(verdict.judge(simulated, inlets, seconds * simulated.steps_per_second))
+  judged = verdict.judge(simulated, inlets, seconds * simulated.steps_per_second)
+  Trial { failed, findings: worst_first(judged.outcomes), at_end: judged.at_end }
 }
 
 fn worst_first(outcomes: [Outcome]) -> List<Finding> {

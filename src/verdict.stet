@@ -13,6 +13,9 @@ pub type Verdict =
 
 pub data Outcome { verdict: Verdict, peak: Temperature, at_end: Temperature }
 
+// An outcome for each inlet, and the last temperature of each zone, even one that has no inlet.
+pub data Judgment { outcomes: List<Outcome>, at_end: List<Temperature> }
+
 // Temperatures are rounded, so a zone that has leveled off goes on flickering by a billionth of a
 // degree, as do its neighbors. This is the most that it can gain by that. Any more is warming.
 fn flicker(model: Model, zone: Int) -> Power { 2 * total_conductance(model.links, zone) }
@@ -46,21 +49,22 @@ pub spec fn is_never_over_limit(model: Model, inlet: Inlet) -> Bool {
   }
 }
 
-// Returns an outcome for each inlet.
-pub fn judge(model: Model, inlets: [Inlet], steps: Int) -> List<Outcome> {
+pub fn judge(model: Model, inlets: [Inlet], steps: Int) -> Judgment {
   require steps >= 1, inlets.all(inlet => inlet.zone < model.zones.size)
-  claim result.size == inlets.size
-  claim every at, inlet in inlets { is_true_of(result[at].verdict, model, inlet, steps) }
-  claim every at, inlet in inlets { has_temperatures_of(result[at], model, inlet, steps) }
+  claim result.outcomes.size == inlets.size
+  claim every at, inlet in inlets { is_true_of(result.outcomes[at].verdict, model, inlet, steps) }
+  claim every at, inlet in inlets {
+    has_temperatures_of(result.outcomes[at], model, inlet, steps)
+  }
 
   // A peak never contradicts the verdict beside it.
   claim every at, inlet in inlets {
-    (result[at].peak > inlet.limit) == (result[at].verdict is :overheats(_))
+    (result.outcomes[at].peak > inlet.limit) == (result.outcomes[at].verdict is :overheats(_))
   }
 
   // A rack that's called safe is never over its limit, however long the run had been.
   claim every at, inlet in inlets {
-    if result[at].verdict is :safe { is_never_over_limit(model, inlet) }
+    if result.outcomes[at].verdict is :safe { is_never_over_limit(model, inlet) }
   }
 
   finished = run.simulate(model, inlets, steps)
@@ -83,5 +87,5 @@ pub fn judge(model: Model, inlets: [Inlet], steps: Int) -> List<Outcome> {
     outcomes.push(Outcome { verdict, peak: peaks[zone], at_end: at_end[zone] })
   }
 
-  outcomes
+  Judgment { outcomes, at_end }
 }

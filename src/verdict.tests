@@ -6,7 +6,7 @@ fn verdicts(text: Str, duration: Duration) -> List<Verdict> {
   room = room_file.parse(text)
   failed = Model.for_trial(room, :unit(0))
   inlets = room.racks.map(rack => Inlet { zone: rack.zone, limit: temperature_of(rack.limit) })
-  judge(failed, inlets, duration.seconds() * failed.steps_per_second)
+  judge(failed, inlets, duration.seconds() * failed.steps_per_second).outcomes
     .map(each_one => each_one.verdict)
 }
 
