@@ -981,6 +981,40 @@ test "a mistake in a supply exits with 2, and says where" with scenarios {
   })
 }
 
+// Either unit is enough for the rack, which overheats after five minutes with neither.
+const twin_units = """
+  zone hall start=22C mass=600kJ/K
+  unit crac-1 zone=hall capacity=20kW
+  unit crac-2 zone=hall capacity=20kW
+  rack a zone=hall heat=10kW limit=27C
+  """
+
+test "a supply's name can't swallow its first unit" with scenarios {
+  (gap, code) = each(
+    ("\u{a0}", "U+00A0"),
+    ("\u{2009}", "U+2009"),
+    ("\u{3000}", "U+3000"),
+    (":", "U+003A"),
+    (",", "U+002C"),
+  )
+  rule = "a supply's own name comes first, and may have only ASCII letters, digits, -, _ and ."
+  with_tool(() => {
+    write_file("hall.room", "{twin_units}\nsupply feed-a{gap}crac-1 crac-2\n")
+    expect run_command("hall.room") == refused("hall.room:5: {rule} (found {code})")
+  })
+}
+
+test "a supply can't be repeated under a name that only looks the same" with scenarios {
+  (first, second, line, code) =
+    each(("f", "f\u{200b}", 6, "U+200B"), ("r\u{e9}seau", "re\u{301}seau", 5, "U+00E9"))
+  with_tool(() => {
+    write_file("hall.room", "{twin_units}\nsupply {first} crac-1\nsupply {second} crac-2\n")
+    result = run_command("hall.room")
+    expect result.exit_code == 2 and result.stdout == ""
+    expect result.stderr.contains("hall.room:{line}: ") and result.stderr.contains(code)
+  })
+}
+
 test "a mistake in lasts= exits with 2, and says where" with scenarios {
   on_a_unit = """
     zone hall start=22C mass=1000kJ/K
