@@ -195,6 +195,37 @@ test "refuses a mistake in a supply" {
     == "outage= needs a number of up to 3 decimal places, followed by s"
 }
 
+const name_characters = "ABCDEFGHIJKLMNOPQRSTUVWXYZabcdefghijklmnopqrstuvwxyz0123456789-_."
+
+fn check_in_supply_name(char: Char) {
+  // These end a word, or make it a field, and so are never part of a name.
+  if char is ' ' | '\t' | '\n' | '\r' | '\u{c}' | '#' | '=' { return }
+
+  is_allowed = name_characters.contains("{char}")
+  for name in ["{char}feed", "feed{char}crac-2", "feed-a{char}"] {
+    for line in ["supply {name} crac-1", "supply outage=5s {name}"] {
+      if is_allowed {
+        expect parse("{sample}\n{line}").supplies[1].name == name
+      } else {
+        (_, code) = refusal(line).cut_text("(found U+")
+        expect code?.trim_suffix(")").parse_digits(16) == Int(char)
+      }
+    }
+  }
+}
+
+test "a supply's name is refused for any character but the plain ones" (char: Char) {
+  check_in_supply_name(char)
+}
+
+test "that holds for all of Latin-1, and for Unicode's spaces and unseen marks" {
+  for code in 0..0x100 {
+    for first in [0, 0x2000, 0xfe00, 0xe0000] {
+      check_in_supply_name(Char.of(u32(first + code)) else panic("it isn't a surrogate"))
+    }
+  }
+}
+
 test "refuses a mistake in how long a standby lasts" {
   standby = "standby s zone=west capacity=1kW"
   expect refusal("unit u zone=west capacity=1kW lasts=300s") == "unit has no field lasts="
