@@ -82,6 +82,10 @@ Temperatures may have two decimal places, and the other numbers three.
     supply mains outage=30s
     unit crac-1 zone=hall capacity=60kW restart=120s
 
+A supply's name may have only ASCII letters, digits, `-`, `_` and `.`. Any other character is
+refused, and the message gives its code, such as U+00A0 for a no-break space. Zones, units and racks
+don't have this limit.
+
 After the units, each supply is failed once, alone, from the file's temperatures. A unit may be on
 several supplies, and needs them all.
 - A running unit on the supply stops at once, and cools again after the outage plus its restart. A

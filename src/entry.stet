@@ -13,14 +13,29 @@ fn is_line_break(char: Char) -> Bool {
   char is '\r' | '\u{b}' | '\u{c}' | '\u{85}' | '\u{2028}' | '\u{2029}'
 }
 
+// Any other character could pass for the gap before a unit, or make two names look the same.
+fn check_supply_name(line: Int, name: Str) {
+  for char in name.chars {
+    if char is 'A'..='Z' | 'a'..='z' | '0'..='9' | '-' | '_' | '.' { continue }
+    rule = "a supply's own name comes first, and may have only ASCII letters, digits, -, _ and ."
+    fail Mistake { line, message: "{rule} (found U+{Int(char).hex(4).upper_ascii()})" }
+  }
+}
+
 // Returns none for a line that's blank, or has only a comment.
 pub fn Entry.read(line: Int, text: Str) -> Entry? {
+  (content, _) = text.cut('#')
+  words = content.words().list()
+
+  // This comes first, so that even a control character in the name is given by its code.
+  if words is ["supply", ..] and words[1..].first_where(word => not word.has('=')) is some(name) {
+    check_supply_name(line, name)
+  }
+
   if text.trim().chars.any(is_line_break) {
     fail Mistake { line, message: "the line has a line break that isn't LF or CR LF" }
   }
 
-  (content, _) = text.cut('#')
-  words = content.words().list()
   var entry = Entry { line, kind: try words.first(), names: [], fields: Map() }
   if words.any(word => word.chars.any(char => char.is_unsafe_to_print())) {
     fail entry.mistake("the line has a control character")

@@ -926,6 +926,49 @@ test "each zone that gains over 0.1C is named, with racks or without" with scena
   })
 }
 
+test "only a supply's name has to be plain, and a comment may hold a #" with scenarios {
+  room = """
+    \u{feff}# Hall #2, feed#1
+    zone café start=22C mass=600kJ/K\t# measured
+    unit crac:1 zone=café capacity=20kW #old#unit
+    unit crac-2 zone=café capacity=20kW
+    rack gpu/a,1 zone=café heat=9kW limit=27C
+    supply Feed_A-1.2 crac:1 crac-2
+    supply crac-2 crac-2 # crac:1
+    """
+  expected = """
+    Worst case: gpu/a,1 overheats 5m 33s after supply Feed_A-1.2 fails.
+    Each failure was followed for 10m 00s.
+
+    Failed unit        First to overheat   After  Overheat  Undecided  Safe
+    crac:1             -                       -         0          0     1
+    crac-2             -                       -         0          0     1
+    supply Feed_A-1.2  gpu/a,1            5m 33s         1          0     0
+    supply crac-2      -                       -         0          0     1
+
+    If crac:1 fails:
+    Rack     Zone   Limit    Peak  At end  Result
+    gpu/a,1  café  27.00C  22.00C  22.00C  safe
+
+    If crac-2 fails:
+    Rack     Zone   Limit    Peak  At end  Result
+    gpu/a,1  café  27.00C  22.00C  22.00C  safe
+
+    If supply Feed_A-1.2 fails:
+    Rack     Zone   Limit    Peak  At end  Result
+    gpu/a,1  café  27.00C  31.00C  31.00C  OVERHEATS after 5m 33s
+
+    If supply crac-2 fails:
+    Rack     Zone   Limit    Peak  At end  Result
+    gpu/a,1  café  27.00C  22.00C  22.00C  safe
+
+    """
+  with_tool(() => {
+    expect run_command("- --for 10m", input: room)
+      == CommandResult { exit_code: 1, stdout: expected }
+  })
+}
+
 const readme: [u8] = embed "../README.md"
 const hall: [u8] = embed "../examples/hall.room"
 

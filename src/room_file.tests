@@ -226,6 +226,10 @@ test "that holds for all of Latin-1, and for Unicode's spaces and unseen marks" 
   }
 }
 
+test "the first character that a supply's name can't have is the one that's given" {
+  expect refusal("supply feed\u{1f50c}:a crac-1").ends_with("(found U+1F50C)")
+}
+
 test "refuses a mistake in how long a standby lasts" {
   standby = "standby s zone=west capacity=1kW"
   expect refusal("unit u zone=west capacity=1kW lasts=300s") == "unit has no field lasts="
