@@ -1058,6 +1058,16 @@ test "a supply can't be repeated under a name that only looks the same" with sce
   })
 }
 
+test "a supply whose name was forgotten is refused" with scenarios {
+  words = each("crac-1 crac-2", "crac-1", "outage=30s crac-1 crac-2", "crac-1 crac-2 # crac-1")
+  with_tool(() => {
+    write_file("hall.room", "{twin_units}\nsupply {words}\n")
+    expect run_command("hall.room") == refused(
+      "hall.room:5: crac-1 is a unit, but a supply's own name comes first, and then its units"
+    )
+  })
+}
+
 test "a mistake in lasts= exits with 2, and says where" with scenarios {
   on_a_unit = """
     zone hall start=22C mass=1000kJ/K
