@@ -6,7 +6,12 @@ import ./room { Thousandths }
 // A mistake in a room file. It has no line if it's about the file as a whole.
 pub data Mistake { line: Int?, message: Text }
 
-pub type Entry { line: Int, pub readonly kind: Text, names: List<Text>, fields: Map<Text, Text> }
+pub type Entry {
+  line: Int,
+  pub readonly kind: Text,
+  pub readonly names: List<Text>,
+  fields: Map<Text, Text>,
+}
 
 // An editor may show any of these as the end of a line, and so a comment mustn't run on past one.
 fn is_line_break(char: Char) -> Bool {

@@ -119,6 +119,13 @@ fn read_unit(entry: Entry, index: ZoneIndex) -> Unit {
 }
 
 fn read_supply(entry: Entry, units: [Unit], index: UnitIndex) -> Supply {
+  // No unit that the line names goes on cooling when the supply fails, even if it's the first word.
+  claim if succeeds {
+    every word in entry.names {
+      if index.get(word) is some(named) { result.units.has(named) }
+    }
+  }
+
   entry.allow_only(["outage"])
   (name, unit_names) = entry.name_and_others()
   outage = entry.optional_seconds("outage")

@@ -195,6 +195,37 @@ test "refuses a mistake in a supply" {
     == "outage= needs a number of up to 3 decimal places, followed by s"
 }
 
+// All but the last are units, and the third is a standby.
+const supply_words: List<Text> = ["crac-1", "crac-2", "spare", "feed"]
+
+type SupplyWord = Int where 0 <= it <= 3
+type SupplyLine = List<SupplyWord> where 1 <= it.size <= 4
+
+test "a supply that's accepted feeds every unit that its line names" (
+  named: SupplyLine,
+  outage_at: SupplyWord,
+  is_above_units: Bool,
+) {
+  others = """
+    zone hall start=22C mass=600kJ/K
+    unit crac-1 zone=hall capacity=20kW
+    unit crac-2 zone=hall capacity=20kW
+    standby spare zone=hall capacity=20kW delay=60s
+    rack a zone=hall heat=10kW limit=27C
+    """
+  var words = named.map(word => supply_words[word])
+  if outage_at <= words.size { words.insert(outage_at, "outage=30s") }
+  line = "supply {words.join(" ")}"
+  room = parse(if is_above_units { "{line}\n{others}" } else { "{others}\n{line}" }) catch mistake {
+    expect mistake.line == if is_above_units { 1 } else { 6 }
+    return
+  }
+
+  for at, unit in room.units {
+    if words.has(unit.name) { expect room.supplies[0].units.has(at) }
+  }
+}
+
 const name_characters = "ABCDEFGHIJKLMNOPQRSTUVWXYZabcdefghijklmnopqrstuvwxyz0123456789-_."
 
 fn check_in_supply_name(char: Char) {
