@@ -33,6 +33,8 @@ None.
     and its end, and gives no cooling in any other.
 15. An all-clear names every zone that ends the run with nothing failed more than 0.1C above its
     start.
+16. In a file that's accepted, a supply feeds every unit that its line names before any comment,
+    whether as its first word or a later one.
 
 ## Other rules that a user would notice
 - Units cool a zone no further than its setpoint, which is its starting temperature unless the file
@@ -67,8 +69,6 @@ None.
   two racks have the same name, or if a pair of zones has two `air` lines.
 - A supply is refused if it has no name, or names a unit that doesn't exist, a unit twice, or only
   standbys. So is `restart=` on a standby.
-- A supply's first word is always its name, even if a unit has that name too. So
-  `supply crac-1 crac-2` feeds crac-2 alone.
 - Lines end with LF or CR LF. Any other line break, such as a lone CR, is refused inside a line or a
   comment, since it could hide what follows it.
 - A zone needs 0.12 kJ/K of mass for each m3/s that it shares. A lighter one would have all its air

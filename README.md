@@ -86,6 +86,10 @@ A supply's name may have only ASCII letters, digits, `-`, `_` and `.`. Any other
 refused, and the message gives its code, such as U+00A0 for a no-break space. Zones, units and racks
 don't have this limit.
 
+The supply's own name comes first. It may be the name of a unit, running or standby, only if that
+unit is listed after it. So `supply crac-1 crac-2` and `supply crac-1` are refused, and
+`supply crac-1 crac-1` is good.
+
 After the units, each supply is failed once, alone, from the file's temperatures. A unit may be on
 several supplies, and needs them all.
 - A running unit on the supply stops at once, and cools again after the outage plus its restart. A

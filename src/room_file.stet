@@ -128,6 +128,10 @@ fn read_supply(entry: Entry, units: [Unit], index: UnitIndex) -> Supply {
 
   entry.allow_only(["outage"])
   (name, unit_names) = entry.name_and_others()
+  if index.has(name) and not unit_names.has(name) {
+    fail entry.mistake("{name} is a unit, but a supply's own name comes first, and then its units")
+  }
+
   outage = entry.optional_seconds("outage")
   if unit_names.is_empty() { return Supply { name, units: index.values(), outage } }
 

@@ -195,6 +195,12 @@ test "refuses a mistake in a supply" {
     == "outage= needs a number of up to 3 decimal places, followed by s"
 }
 
+test "a supply may have a standby's name only if it lists that standby" {
+  expect refusal(each("supply crac-2", "supply crac-2 crac-1"))
+    == "crac-2 is a unit, but a supply's own name comes first, and then its units"
+  expect parse("{sample}\nsupply crac-2 crac-1 crac-2").supplies[1].units == [0, 1]
+}
+
 // All but the last are units, and the third is a standby.
 const supply_words: List<Text> = ["crac-1", "crac-2", "spare", "feed"]
 
