@@ -1068,6 +1068,17 @@ test "a supply whose name was forgotten is refused" with scenarios {
   })
 }
 
+test "a # inside a word can't swallow the rest of its line" with scenarios {
+  with_tool(() => {
+    write_file("hall.room", "{twin_units}\nsupply feed#1 crac-1 outage=30s\n")
+    expect run_command("hall.room") == refused(
+      "hall.room:5: # begins a comment, and must start the line or follow a space or a tab"
+    )
+    write_file("hall.room", "{twin_units}\nsupply feed1 crac-1 outage=30s\n")
+    expect run_command("hall.room").exit_code == 0
+  })
+}
+
 test "a mistake in lasts= exits with 2, and says where" with scenarios {
   on_a_unit = """
     zone hall start=22C mass=1000kJ/K
