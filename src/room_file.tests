@@ -136,6 +136,43 @@ test "however a line ends, the file is read whole or refused at that line" {
   expect room == parse(sample)
 }
 
+fn room_or_bad_line(lines: [Text]) -> (Room?, Int?) {
+  room = parse(lines.join("\n")) catch mistake { return (none, mistake.line) }
+  (room, none)
+}
+
+test "a # put anywhere in a file drops only whole words, or is refused at its line" {
+  lines = sample.lines().map(line => "{line}")
+  for at, line in lines {
+    for column in 0..=line.size {
+      before = line[..column]
+      var marked = copy lines, shortened = copy lines
+      marked[at] = "{before}#{line[column..]}"
+      shortened[at] = before
+      if before == "" or before.ends_with(" ") or before.has('#') {
+        expect room_or_bad_line(marked) == room_or_bad_line(shortened)
+      } else {
+        expect room_or_bad_line(marked) == (none, at + 1)
+      }
+    }
+  }
+}
+
+fn check_before_comment(char: Char) {
+  if char is '\n' | '#' { return }  // Either would make this another case.
+  for start in ["", "supply feed", "rack b zone=west heat=1kW limit=27C"] {
+    expect (refusal("{start}{char}# A note.") == "accepted") == (char is ' ' | '\t')
+  }
+}
+
+test "a comment may follow a space or a tab, and no other character" (char: Char) {
+  check_before_comment(char)
+}
+
+test "no other kind of space may come before a comment" {
+  check_before_comment(each(' ', '\t', '\r', '\u{b}', '\u{c}', '\u{a0}', '\u{2009}', '\u{feff}'))
+}
+
 // Returns the complaint about one more line after the sample.
 fn refusal(line: Str) -> Text {
   _ = parse("{sample}\n{line}") catch mistake {
