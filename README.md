@@ -66,6 +66,10 @@ commands.
 ## The room file
 Each line describes one thing, in any order, and `#` begins a comment. Numbers need their units.
 
+A line is refused unless its first `#` begins the line or follows a space or a tab. So
+`supply feed#1` is refused, and `supply feed #1` ends in a comment. The file may open with a byte
+order mark, and a comment may follow that directly.
+
 | Line | Meaning |
 |-|-|
 | `zone NAME start=22C mass=3000kJ/K` | A zone, with its starting temperature and the energy that warms it one degree. Its units cool it no further than `start`, or than `setpoint=18C` if you add that. |

@@ -29,7 +29,7 @@ fn check_supply_name(line: Int, name: Str) {
 
 // Returns none for a line that's blank, or has only a comment.
 pub fn Entry.read(line: Int, text: Str) -> Entry? {
-  (content, _) = text.cut('#')
+  (content, comment) = text.cut('#')
   words = content.words().list()
 
   // This comes first, so that even a control character in the name is given by its code.
@@ -39,6 +39,12 @@ pub fn Entry.read(line: Int, text: Str) -> Entry? {
 
   if text.trim().chars.any(is_line_break) {
     fail Mistake { line, message: "the line has a line break that isn't LF or CR LF" }
+  }
+
+  // A # that touches a word may be meant as part of it, and would drop the rest of the line.
+  if comment is not none and content.bytes.last() is some(before) and before is not ' ' | '\t' {
+    message = "# begins a comment, and must start the line or follow a space or a tab"
+    fail Mistake { line, message }
   }
 
   var entry = Entry { line, kind: try words.first(), names: [], fields: Map() }
