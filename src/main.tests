@@ -1079,6 +1079,20 @@ test "a # inside a word can't swallow the rest of its line" with scenarios {
   })
 }
 
+test "a running unit named nothing is refused" with scenarios {
+  room = """
+    zone hall start=22C mass=600kJ/K
+    unit nothing zone=hall capacity=5kW
+    rack a zone=hall heat=10kW limit=27C
+    """
+  with_tool(() => {
+    write_file("hall.room", room)
+    expect run_command("--for 20m hall.room") == refused(
+      "hall.room:2: a running unit can't be named nothing, which the report uses for no failure"
+    )
+  })
+}
+
 test "a mistake in lasts= exits with 2, and says where" with scenarios {
   on_a_unit = """
     zone hall start=22C mass=1000kJ/K
