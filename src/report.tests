@@ -31,6 +31,33 @@ test "a supply's heading has its outage, written like any other time" {
   expect heading(room, :supply(2)) == "If supply blink fails for 0s:"
 }
 
+// Returns none if the file is refused. Its rack overheats in every run, so that each is shown.
+fn report_with_names(unit: Str, supply: Str) -> Text? {
+  room = room_file.parse("""
+    zone hall start=22C mass=60kJ/K
+    unit {unit} zone=hall capacity=5kW
+    rack a zone=hall heat=10kW limit=23C
+    supply {supply}
+    """) catch _ {
+    return none
+  }
+
+  render(room, study.run_trials(room, 20) catch _ { panic("no air is shared") }, 20s)
+}
+
+test "no word of the report, taken as a name, makes two runs look the same" {
+  punctuation = ascii_set(":,.")
+  plain = report_with_names("crac", "mains") else panic("those names are good")
+  for word in plain.words() {
+    name = word.trim_chars(punctuation)
+    for (unit, supply) in [(name, "mains"), ("crac", name)] {
+      report = report_with_names(unit, supply) else continue
+      headings = report.lines().filter(line => line.starts_with("If "))
+      expect headings.size == 3 and Set.of(headings).size == 3
+    }
+  }
+}
+
 test "a zone's rise is judged before it's rounded, below freezing too" {
   zones = [Zone { name: "dock", start: -0.5, setpoint: 5, mass: 100 }]
   expect drift_warnings(zones, [each(-9_000_000_000, -500_000_000, -400_000_000)]) == ""
