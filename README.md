@@ -74,7 +74,7 @@ order mark, and a comment may follow that directly.
 |-|-|
 | `zone NAME start=22C mass=3000kJ/K` | A zone, with its starting temperature and the energy that warms it one degree. Its units cool it no further than `start`, or than `setpoint=18C` if you add that. |
 | `air ZONE ZONE flow=4m3/s` | Two zones swap this much air, in each direction. |
-| `unit NAME zone=ZONE capacity=60kW` | A running cooling unit. With `restart=120s`, it takes that long to cool again once its supply is back. Otherwise it takes no time. |
+| `unit NAME zone=ZONE capacity=60kW` | A running cooling unit, which can't be named `nothing`. With `restart=120s`, it takes that long to cool again once its supply is back. Otherwise it takes no time. |
 | `standby NAME zone=ZONE capacity=60kW delay=90s` | A unit that starts this long after any failure, or after its own supply's return if that's what failed. With `lasts=300s`, it cools for that long from its start, and then stops. Otherwise it keeps running. |
 | `supply NAME UNIT UNIT outage=30s` | An electrical feed or a chilled-water loop, and the units that need it, running or standby. If it names none, it feeds every one. Without `outage=`, it never comes back. |
 | `rack NAME zone=ZONE heat=12kW limit=27C` | A rack, with the hottest air it may take in. |

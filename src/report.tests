@@ -52,7 +52,7 @@ test "no word of the report, taken as a name, makes two runs look the same" {
     name = word.trim_chars(punctuation)
     for (unit, supply) in [(name, "mains"), ("crac", name)] {
       report = report_with_names(unit, supply) else continue
-      headings = report.lines().filter(line => line.starts_with("If "))
+      headings = report.lines().filter(line => line.starts_with("If ") and line.ends_with(":"))
       expect headings.size == 3 and Set.of(headings).size == 3
     }
   }

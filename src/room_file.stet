@@ -104,6 +104,11 @@ fn read_unit(entry: Entry, index: ZoneIndex) -> Unit {
     entry.allow_only(["zone", "capacity", "delay", "lasts"])
   } else {
     entry.allow_only(["zone", "capacity", "restart"])
+    if entry.name() == "nothing" {
+      fail entry.mistake(
+        "a running unit can't be named nothing, which the report uses for no failure"
+      )
+    }
   }
 
   Unit {

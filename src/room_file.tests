@@ -218,6 +218,20 @@ test "refuses a name that's unknown or used twice" {
   expect refusal("air west west flow=1m3/s") == "a zone can't share air with itself"
 }
 
+test "the name nothing is refused only for a running unit, and only as it's spelled" {
+  expect refusal("unit nothing zone=west capacity=1kW")
+    == "a running unit can't be named nothing, which the report uses for no failure"
+  line = each(
+    "unit Nothing zone=west capacity=1kW",
+    "unit nothing-1 zone=west capacity=1kW",
+    "standby nothing zone=west capacity=1kW delay=5s",
+    "supply nothing",
+    "zone nothing start=22C mass=1kJ/K",
+    "rack nothing zone=west heat=1kW limit=27C",
+  )
+  expect refusal(line) == "accepted"
+}
+
 test "refuses a mistake in a supply" {
   expect refusal(each("supply", "supply outage=30s")) == "supply needs a name"
   expect refusal("supply feed-a crac-1") == "there's already a supply named feed-a"
