@@ -178,12 +178,16 @@ The conclusion:
   to the microsecond, goes to the earlier run. So no failure is blamed if a rack overheats as soon
   with nothing failed.
 - The headline says that every rack is safe exactly when every rack's result is "safe" in every run.
+- An all-clear has a warning for every zone, with racks or without, that ends the run with nothing
+  failed more than 0.1C above its start. The warning's words, which name the zone, are only tested.
 - The exit code is 0, 1 or 3 only once the whole report has been printed, and then it follows the
   results as described above. (`--help` exits with 0 too.)
 
 These are only tested:
-- Reading the file and the command line, and the errors for them. That includes which units a supply
-  feeds. Generated rooms are written out and read back.
+- Reading the file and the command line, and the errors for them. Generated rooms are written out
+  and read back. One part is proved: given a supply's words and a table of the units' names, it's
+  refused or feeds every unit that a word names, even the first. Splitting the line into words,
+  making that table, and that a supply feeds no other unit, are only tested.
 - That a rack in no danger is called "safe", and isn't left undecided. This is tested on rooms with
   cooling to spare. With none to spare, a rack may stay undecided however long the run.
 - That a well-formed room is refused only if a zone has under 0.12kJ/K of mass for each m3/s that it
@@ -195,6 +199,8 @@ These are only tested:
   shown, the warning that the room overheats even then, and the rounding and wording of every time
   and temperature, the headline's too. Generated reports are read back and compared with the
   results.
+- That the warnings about zones that warm are also in other reports that leave that run out, that
+  they're in the right place and order, and that no other zone gets one.
 - The exit codes for a report that can't be written.
 - That the arithmetic doesn't overflow, at the ends of each number's range. An overflow would stop
   the program, and not give a wrong answer.

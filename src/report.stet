@@ -35,17 +35,32 @@ fn is_shown(trial: Trial) -> Bool { trial.failed is not :nothing or not is_all_s
 pub fn render(room: Room, trials: [Trial], duration: Duration) -> Text {
   claim result.starts_with(headline(room, trials))
 
+  // An all-clear names every zone that warms with nothing failed.
+  claim every trial in trials {
+    if conclusion(trials) is :all_safe and trial.failed is :nothing {
+      result.contains(drift_warnings(room.zones, trial.at_end))
+    }
+  }
+
   var report = "{headline(room, trials)}\nEach failure was followed for {time_text(duration)}.\n"
   if trials.any(trial => trial.failed is :nothing and first_overheating(trial) is not none) {
     report += "The room overheats even with nothing failed.\n"
   }
 
-  for trial in trials {
+  for at, trial in trials {
+    invariant every done in trials[..at] {
+      is_shown(done) or report.contains(drift_warnings(room.zones, done.at_end))
+    }
+
     if not is_shown(trial) { report += drift_warnings(room.zones, trial.at_end) }
   }
 
   report += "\n{summary(room, trials)}"
   for trial in trials {
+    invariant every done in trials {
+      is_shown(done) or report.contains(drift_warnings(room.zones, done.at_end))
+    }
+
     if not is_shown(trial) { continue }
     report += "\n{heading(room, trial.failed)}\n{rack_table(room, trial)}"
   }
@@ -58,8 +73,17 @@ pub fn render(room: Room, trials: [Trial], duration: Duration) -> Text {
   report
 }
 
+// Whether the zone ends over a tenth of a degree, or 100,000,000 billionths, above its start.
+spec fn has_drifted(zone: Zone, at_end: Int) -> Bool {
+  at_end - zone.start.units * 10_000_000 > 100_000_000
+}
+
 // Failures begin from the file's temperatures, which flatter a zone that doesn't stay at its own.
 fn drift_warnings(zones: [Zone], at_end: [Temperature]) -> Text {
+  claim every at, zone in zones {
+    if has_drifted(zone, at_end[at]) { result.contains(drift_warning(zone, at_end[at])) }
+  }
+
   var warnings = ""
   for at, zone in zones {
     if at_end[at] > temperature_of(zone.start) + degree / 10 {

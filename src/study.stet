@@ -69,6 +69,11 @@ spec fn are_findings_of(findings: [Finding], racks: [Rack], model: Model, second
     }
 }
 
+// Whether `trial` has every zone's temperature at the end of a run of `seconds`.
+spec fn ends_as(trial: Trial, model: Model, seconds: Int) -> Bool {
+  verdict.are_last_temperatures(trial.at_end, model, seconds * model.steps_per_second)
+}
+
 pub fn run_trials(room: Room, seconds: Int) -> List<Trial> {
   // Nothing fails in the first trial.
   claim if succeeds { result.size > 0 and result[0].failed is :nothing }
@@ -102,6 +107,10 @@ pub fn run_trials(room: Room, seconds: Int) -> List<Trial> {
     }
   }
 
+  claim if succeeds {
+    every trial in result { ends_as(trial, Model.for_trial(room, trial.failed), seconds) }
+  }
+
   var to_fail: List<Failed> = [:nothing]
   for at, unit in room.units {
     invariant to_fail[1..].map(failed => if failed is :unit(position) { Int(position) } else { -1 })
@@ -121,6 +130,7 @@ fn run_trial(room: Room, failed: Failed, seconds: Int) -> Trial {
     are_findings_of(result.findings, room.racks, Model.for_trial(room, failed), seconds)
   }
 
+  claim if succeeds { ends_as(result, Model.for_trial(room, failed), seconds) }
   claim if succeeds { result.failed == failed and is_worst_first(result.findings) }
   claim fails == model.has_too_little_mass(room)
 

@@ -43,6 +43,13 @@ pub spec fn has_temperatures_of(outcome: Outcome, model: Model, inlet: Inlet, st
     and outcome.at_end == physics.temperature(zone, physics.heat_after(model, inlet.zone, steps))
 }
 
+// Whether `at_end` has the last temperature of every zone.
+pub spec fn are_last_temperatures(at_end: [Temperature], model: Model, steps: Int) -> Bool {
+  at_end.size == model.zones.size and every at, zone in model.zones {
+    at_end[at] == physics.temperature(zone, physics.heat_after(model, at, steps))
+  }
+}
+
 pub spec fn is_never_over_limit(model: Model, inlet: Inlet) -> Bool {
   every step: Int {
     if step >= 0 { not physics.is_over_limit(model, inlet, step) }
@@ -56,6 +63,8 @@ pub fn judge(model: Model, inlets: [Inlet], steps: Int) -> Judgment {
   claim every at, inlet in inlets {
     has_temperatures_of(result.outcomes[at], model, inlet, steps)
   }
+
+  claim are_last_temperatures(result.at_end, model, steps)
 
   // A peak never contradicts the verdict beside it.
   claim every at, inlet in inlets {
