@@ -1,4 +1,6 @@
 # Reviews
+The bug below is fixed, and the owner has answered all nine questions. README.md has the rules that
+came of 1, 2, 4 and 7. The others are settled as built.
 
 ## 2027-01-06, of f6fe40b
 One bug, in reading the file. None in the simulation or the report.
