@@ -100,6 +100,8 @@ pub fn simulate(model: Model, inlets: [Inlet], steps: Int) -> Run {
   for step in 0..steps {
     invariant heats == physics.heats_after(model, step)
     invariant if step > 0 { before == physics.heats_after(model, step - 1) }
+
+    // The peaks and the first crossings are those of the steps so far.
     invariant peaks.size == heats.size
     invariant every zone, peak in peaks { peak == physics.peak_heat(model, zone, step) }
     invariant crossings.size == inlets.size and alarms.size == heats.size

@@ -121,6 +121,11 @@ pub fn run_trials(room: Room, seconds: Int) -> List<Trial> {
 
   for at in 0..room.supplies.size { to_fail.push(:supply(at)) }
 
+  // The supplies come last, in order. Saying so spares the prover a long search.
+  prove every at in 0..room.supplies.size {
+    to_fail[to_fail.size - room.supplies.size + at] is :supply(supply) and supply == at
+  }
+
   cores.map(to_fail, failed => run_trial(room, failed, seconds))
 }
 
