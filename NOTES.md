@@ -1,68 +1,42 @@
 # Notes
 
-## Open questions about the spec
-None.
-
 ## Rules that must always hold
 1. Heat that leaves one zone through shared air arrives in another.
-2. A standby unit gives no cooling until its delay has passed, and a unit that fails by itself gives
-   none at all.
-3. A rack that crosses its limit is reported, even if it soon cools down again, as when units come
-   back after an outage or a restart.
-4. A rack that's still warming when the run ends is never called safe.
-5. A rack that's called safe wouldn't overheat in a longer run either, even once a standby has run
-   out.
-6. Every running unit is failed in turn, and then every supply, once. Each time every rack is
+2. A unit has its full capacity in every step that lies wholly between its start and its end, and
+   gives no cooling in any other. Only a standby with `lasts=` has an end, which is that long after
+   its exact start.
+   - A running unit starts at once, and a standby when its delay has passed.
+   - With nothing failed, no standby starts, however short its delay.
+   - A unit that fails by itself never starts.
+   - A unit on the failed supply, running or standby, starts when the supply is back and its own
+     restart or delay has passed after that.
+3. A rack that crosses its limit is reported, even if it soon cools down again. Its time is never
+   later than its crossing in the simulation, and its peak is the highest temperature of the run.
+4. A rack is never called safe if it's still warming when the run ends, or if it would overheat in a
+   longer run, even once a standby has run out.
+5. Every running unit is failed in turn, and then every supply, once. Each time every rack is
    listed, soonest to overheat first.
-7. What's simulated is the room in the file, for as long as was asked. No airflow or rack's heat is
+6. What's simulated is the room in the file, for as long as was asked. No airflow or rack's heat is
    dropped, or moved to another zone.
-8. A rack's time is never later than its crossing in the simulation, and its peak is the highest
-   temperature of the run.
-9. The headline is the soonest crossing of all, and it and the exit code agree with the racks'
-   results.
-10. The report says that every rack is safe, and exits with 0, only if every rack is safe with
-    nothing failed as well as after each failure, of a unit or of a supply.
-11. With nothing failed, every running unit cools, and no standby gives any cooling, however short
-    its delay.
-12. The headline never blames a unit or a supply for a crossing that comes as soon with nothing
-    failed.
-13. A unit on a failed supply, running or standby, gives no cooling until the supply is back and its
-    own restart or delay has passed after that. From then on it has its full capacity, until it runs
-    out if it's a standby with `lasts=`.
-14. A standby with `lasts=` has its full capacity in every step that lies wholly between its start
-    and its end, and gives no cooling in any other.
-15. An all-clear names every zone that ends the run with nothing failed more than 0.1C above its
-    start.
-16. In a file that's accepted, a supply feeds every unit that its line names before any comment,
-    whether as its first word or a later one.
+7. The headline and the exit code agree with the racks' results in every run, including the one with
+   nothing failed. So the report says that every rack is safe, and exits with 0, only if that's so
+   in all of them. The headline is the soonest crossing of all, and never blames a unit or a supply
+   for one that comes as soon with nothing failed.
+8. An all-clear names every zone that ends the run with nothing failed more than 0.1C above its
+   start.
+9. In a file that's accepted, a supply feeds every unit that its line names before any comment,
+   whether as its first word or a later one.
 
 ## Other rules that a user would notice
-- Units cool a zone no further than its setpoint, which is its starting temperature unless the file
-  gives another.
 - A zone is warming when it gains more in the last step than rounding can explain, which is what its
   shared air carries for two billionths of a degree.
-- A safe rack may warm later, within its limit. Its peak is that of the run.
-- Verdicts have no margin for the error of stepping.
-- Every standby starts on any failure, and then keeps running unless it has `lasts=`. Its delay
-  counts from the failure, or from the supply's return if it's on the one that failed. It's never
-  the unit that's failed.
-- A rack is only called safe if it can do without every standby that has `lasts=` from the end of
-  the run on, however much time they have left. One that still depends on them is undecided.
-- Each failure begins from the file's starting temperatures, even if the room wouldn't stay at them
-  with nothing failed.
-- A rack that's exactly at its limit hasn't overheated. One that starts over it overheats at once.
-- The report rounds times down to a second, and temperatures up to a hundredth of a degree.
-- An outage is shown rounded down too, so one of 0.5s reads `fails for 0s`. It's simulated in full.
-- Ties for the headline are judged to the microsecond, and go to the earlier row. So a failure that
-  brings a crossing forward by under a second gets the headline, though an earlier row may show the
-  same time.
-- After the racks that overheat come those still warming, those that may warm later, and the safe
-  ones. Ties stay in the order of the file, and so do the failures.
-- If zones depend on each other's cooling, and what's left equals their heat to the watt, their racks
-  usually stay undecided however long the run is. One watt to spare is enough to settle it.
-- A wait that ends inside a step is rounded up to the next step. An outage and the restart or delay
-  after it are added up first, and rounded once. A standby's end is its exact start plus `lasts=`,
-  rounded down to a step.
+- The report rounds temperatures up to a hundredth of a degree, and times down to a second. So an
+  outage of 0.5s reads `fails for 0s`, though it's simulated in full, and a row above the headline's
+  may show the same time.
+- Among the undecided racks, those still warming come before those that may warm later. Racks that
+  tie stay in the order of the file.
+- Zones that depend on each other's cooling need only one watt to spare to be shown safe, in a run
+  that's long enough.
 - An outage of 0s is still a failure: its units take their restart, and the standbys start.
 - A run lasts a whole number of seconds, from 1s to 720h.
 - A file is refused if it has no rack or no running unit, if two zones, two units, two supplies or
