@@ -4,7 +4,7 @@
 // billionths of a degree, and power is in picowatts. Heat is in picowatts times steps, so one step
 // adds a zone's net power to its heat, with nothing to multiply or round.
 import ./physics
-import ./room { Airflow, Celsius, Kilowatts, Rack, Room, Supply, Thousandths, Unit }
+import ./room { Airflow, Celsius, Kilowatts, Rack, Room, Thousandths, Unit }
 
 part proofs/model
 
@@ -68,65 +68,64 @@ pub data TooLittleMass { zone: Text }
 pub fn temperature_of(celsius: Celsius) -> Temperature { i128(celsius.units) * (degree / 100) }
 fn power_of(kilowatts: Kilowatts) -> Power { i128(kilowatts.units) * (kilowatt / 1000) }
 
-// Whether `cooler` stands for `unit`, begins with the first step that's wholly after its delay, and
-// ends with the last that's wholly before it runs out, if it does.
-spec fn stands_for(cooler: Cooler, unit: Unit, steps_per_second: Int) -> Bool {
+// How many milliseconds into the run the unit at position `at` starts, or none if it never does.
+spec fn start_ms(room: Room, failed: Failed, at: Int) -> Int? {
+  unit = try room.units.get(at)
+  if failed is :unit(stopped) and stopped == at { return none }
+  if failed is :nothing and unit.duty is :standby(_, _) { return none }
+
   delay_ms = if unit.duty is :standby(delay, _) { delay.units } else { 0 }
-  ends_on_time = if unit.duty is :standby(_, some(lasts)) {
-    cooler.end_step is some(end_step)
-      and end_step * 1000 <= (delay_ms + lasts.units) * steps_per_second < (end_step + 1) * 1000
-  } else {
-    cooler.end_step is none
+  if failed is :supply(cut)
+      and room.supplies.get(cut) is some(supply)
+      and supply.units.any(fed => fed == at) {
+    outage = try supply.outage
+    restart_ms = if unit.duty is :running(restart) { restart.units } else { 0 }
+    return outage.units + restart_ms + delay_ms
   }
 
+  delay_ms
+}
+
+// Whether `step` lies wholly between the unit's start and its end, if it has one.
+spec fn cools_in(step: Int, steps_per_second: Int, unit: Unit, start: Int) -> Bool {
+  runs_out = unit.duty is :standby(_, some(lasts))
+    and (start + lasts.units) * steps_per_second < (step + 1) * 1000
+  start * steps_per_second <= step * 1000 and not runs_out
+}
+
+// Whether `cooler` has the zone and capacity of the unit at position `at`, in just the right steps.
+spec fn stands_for(
+  cooler: Cooler,
+  room: Room,
+  failed: Failed,
+  at: Int,
+  steps_per_second: Int,
+) -> Bool {
+  unit = room.units.get(at) else return false
+  start = start_ms(room, failed, at) else return false
   cooler.zone == unit.zone
     and cooler.capacity == unit.capacity.units * 1_000_000_000_000  // Watts, as picowatts.
-    and (cooler.first_step - 1) * 1000 < delay_ms * steps_per_second <= cooler.first_step * 1000
-    and ends_on_time
+    and every step: Int {
+      physics.is_cooling(cooler, step) == cools_in(step, steps_per_second, unit, start)
+    }
+}
+
+// Whether each of the first `count` units that ever starts has its cooler, and there's no other.
+spec fn are_coolers_of(
+  coolers: [Cooler],
+  room: Room,
+  failed: Failed,
+  count: Int,
+  steps_per_second: Int,
+) -> Bool {
+  starting = range_list(0, count).filter(at => start_ms(room, failed, at) is not none)
+  coolers.size == starting.size and every i, cooler in coolers {
+    stands_for(cooler, room, failed, starting[i], steps_per_second)
+  }
 }
 
 spec fn watts_in(racks: [Rack], zone: Int) -> Int {
   racks.sum(rack => if rack.zone == zone { rack.heat.units } else { 0 })
-}
-
-spec fn running_watts(units: [Unit], zone: Int) -> Int {
-  units.sum(unit => if unit.zone == zone and unit.duty is :running(_) {
-    unit.capacity.units
-  } else {
-    0
-  })
-}
-
-// Whether the unit at position `at` cools in `step`, after `supply` has failed. It does so in every
-// step that begins once its whole wait is over, and ends by the time that it runs out.
-spec fn cools_in(step: Int, steps_per_second: Int, unit: Unit, at: Int, supply: Supply) -> Bool {
-  is_cut_off = supply.units.any(fed => fed == at)
-  if is_cut_off and supply.outage is none { return false }
-  outage_ms = if is_cut_off and supply.outage is some(outage) { outage.units } else { 0 }
-  match unit.duty {
-    :running(restart) =>
-      not is_cut_off or (outage_ms + restart.units) * steps_per_second <= step * 1000
-    :standby(delay, none) => (outage_ms + delay.units) * steps_per_second <= step * 1000
-    :standby(delay, some(lasts)) => (outage_ms + delay.units) * steps_per_second <= step * 1000
-      and (step + 1) * 1000 <= (outage_ms + delay.units + lasts.units) * steps_per_second
-  }
-}
-
-spec fn cooling_watts(
-  units: [Unit],
-  supply: Supply,
-  zone: Int,
-  step: Int,
-  steps_per_second: Int,
-) -> Int {
-  range_list(0, units.size)
-    .sum(
-      at => if units[at].zone == zone and cools_in(step, steps_per_second, units[at], at, supply) {
-        units[at].capacity.units
-      } else {
-        0
-      }
-    )
 }
 
 // Whether `zone` stands for the room's zone at position `at`, with the heat of just its own racks.
@@ -166,48 +165,10 @@ pub spec fn has_too_little_mass(room: Room) -> Bool {
 // Builds the model of `room` from the moment that `failed` stops.
 pub fn Model.for_trial(room: Room, failed: Failed) -> Model {
   require failed.is_in(room)
-
-  // Every unit but the failed one is there, once, and none starts before its delay has passed.
-  claim if succeeds and failed is :unit(stopped) {
-    result.coolers.size == room.units.size - 1 and every at, unit in room.units.without(stopped) {
-      stands_for(result.coolers[at], unit, result.steps_per_second)
-    }
-  }
-
-  // A standby that runs out cools in just the steps that lie wholly between its start and its end.
-  // So it's never credited with more time than it has.
-  claim if succeeds and failed is :unit(stopped) {
-    every at, unit in room.units.without(stopped) {
-      if unit.duty is :standby(delay, some(lasts)) {
-        every step: Size {
-          physics.is_cooling(result.coolers[at], step)
-            == (delay.units * result.steps_per_second <= step * 1000
-              and (step + 1) * 1000 <= (delay.units + lasts.units) * result.steps_per_second)
-        }
-      }
-    }
-  }
-
-  // With nothing failed, a zone has its running units' capacity at every step, and no standby's.
-  claim if succeeds and failed is :nothing {
-    every zone in 0..room.zones.size {
-      every step: Size {
-        physics.capacity(result.coolers, step, zone)
-          == running_watts(room.units, zone) * 1_000_000_000_000
-      }
-    }
-  }
-
-  // After a supply fails, a zone has no capacity from a unit that's waiting or has run out, and all
-  // of the others'.
-  claim if succeeds and failed is :supply(cut) {
-    every zone in 0..room.zones.size {
-      every step: Size {
-        physics.capacity(result.coolers, step, zone)
-          == cooling_watts(room.units, room.supplies[cut], zone, step, result.steps_per_second)
-            * 1_000_000_000_000
-      }
-    }
+  claim fails == has_too_little_mass(room)
+  claim if succeeds { are_links_of(result.links, room.airflows) }
+  claim if succeeds {
+    are_coolers_of(result.coolers, room, failed, room.units.size, result.steps_per_second)
   }
 
   claim if succeeds {
@@ -221,18 +182,10 @@ pub fn Model.for_trial(room: Room, failed: Failed) -> Model {
       == room.racks.sum(rack => rack.heat.units) * 1_000_000_000_000
   }
 
-  claim if succeeds { are_links_of(result.links, room.airflows) }
-
   // No step exchanges more than a hundredth of a zone's heat.
-  claim if succeeds {
-    every at, zone in result.zones { liters_shared(room.airflows, at) * 1200 * 100 <= zone.mass }
-  }
-
   claim if succeeds {
     every at, zone in result.zones { physics.conductance(result.links, at) * 100 <= zone.mass }
   }
-
-  claim fails == has_too_little_mass(room)
 
   links = room.airflows.filter(airflow => airflow.flow > 0).map(airflow => Link {
     from: airflow.from,
@@ -261,30 +214,7 @@ fn coolers_of(room: Room, failed: Failed, steps_per_second: Size) -> List<Cooler
 
   var coolers = List<Cooler>()
   for at, unit in room.units {
-    invariant if failed is :unit(stopped) {
-      coolers.size == (if at > stopped { at - 1 } else { at }) and every i, cooler in coolers {
-        stands_for(cooler, room.units[if i < stopped { i } else { i + 1 }], steps_per_second)
-      }
-    }
-
-    invariant if failed is :nothing {
-      every zone in 0..room.zones.size {
-        every step: Size {
-          physics.capacity(coolers, step, zone)
-            == running_watts(room.units[..at], zone) * 1_000_000_000_000
-        }
-      }
-    }
-
-    invariant if failed is :supply(cut) {
-      every zone in 0..room.zones.size {
-        every step: Size {
-          physics.capacity(coolers, step, zone)
-            == cooling_watts(room.units[..at], room.supplies[cut], zone, step, steps_per_second)
-              * 1_000_000_000_000
-        }
-      }
-    }
+    invariant are_coolers_of(coolers, room, failed, at, steps_per_second)
 
     wait = seconds_without_cooling(room, failed, at) else continue
 
@@ -325,17 +255,12 @@ fn seconds_without_cooling(room: Room, failed: Failed, at: Size) -> Thousandths?
 fn choose_steps_per_second(room: Room, links: [Link]) -> StepsPerSecond {
   proved require are_links_of(links, room.airflows)
   claim fails == has_too_little_mass(room)
-  claim if succeeds {
-    every at, zone in room.zones {
-      liters_shared(room.airflows, at) * 120 <= zone.mass.units * result
-    }
-  }
 
   var steps = 10
   for at, zone in room.zones {
     invariant 10 <= steps <= 1000
     invariant every i in 0..at {
-      liters_shared(room.airflows, i) * 120 <= room.zones[i].mass.units * steps
+      physics.conductance(links, i) * 100 <= room.zones[i].mass.units * 1000 * steps
     }
 
     proof links_carry_the_shared_air(links, room.airflows, at)
