@@ -351,6 +351,34 @@ test "refuses a room with nothing to study" {
   }
 }
 
+test "of several mistakes in how a line is written, the same one is always given" {
+  expect refusal("supply a=1 a=2 \u{1b} b:#\rx").ends_with("(found U+001B)")
+  expect refusal("supply a=1 a=2 b \u{1b}#\rx").contains("a line break")
+  expect refusal("supply a=1 a=2 b \u{1b}#").starts_with("# begins a comment")
+  expect refusal("supply a=1 a=2 b \u{1b}") == "the line has a control character"
+  expect refusal("supply a=1 b=1 b=2 a=2") == "b= is given twice"
+}
+
+test "a unit's fields are checked in the same order, wherever they are in its line" {
+  expect refusal("unit nothing delay=1s") == "unit has no field delay="
+  expect refusal("unit nothing zone=north").starts_with("a running unit can't be named nothing")
+  line = each("unit crac-1 restart=x", "standby crac-1 lasts=x")
+  expect refusal("{line} zone=north") == "there's no zone named north"
+  expect refusal("{line} zone=west").ends_with("needs capacity=")
+  expect not refusal("{line} zone=west capacity=1kW").contains("already")
+}
+
+test "of several bad lines, badly written ones come first, then zones, the rest and supplies" {
+  lines = ["supply feed crac-9", "rack b", "fan f", "zone z", "rack c a=1 a=2", "supply a:b"]
+  var left = lines.map(line => "{line}")
+  for at in [4, 5, 3, 1, 2, 0] {
+    expect room_or_bad_line(left) == (none, at + 1)
+    left[at] = ""
+  }
+
+  expect room_or_bad_line(left) == (none, none)  // Only now is it refused for having no racks.
+}
+
 test "a damaged file is read or refused, and never panics" (position: u16, new_byte: u8?) {
   var input = copy sample.bytes
   index = Int(position) % input.size
