@@ -8,9 +8,10 @@ pub data Mistake { line: Int?, message: Text }
 
 pub type Entry {
   line: Int,
-  pub readonly kind: Text,
+  pub readonly kind: Text,  // It's empty if the line is blank, or has only a comment.
   pub readonly names: List<Text>,
   fields: Map<Text, Text>,
+  flaw: Text?,  // The first thing that's wrong with how the line is written, whatever its kind.
 }
 
 // An editor may show any of these as the end of a line, and so a comment mustn't run on past one.
@@ -18,44 +19,36 @@ fn is_line_break(char: Char) -> Bool {
   char is '\r' | '\u{b}' | '\u{c}' | '\u{85}' | '\u{2028}' | '\u{2029}'
 }
 
-// Any other character could pass for the gap before a unit, or make two names look the same.
-fn check_supply_name(line: Int, name: Str) {
-  for char in name.chars {
-    if char is 'A'..='Z' | 'a'..='z' | '0'..='9' | '-' | '_' | '.' { continue }
-    rule = "a supply's own name comes first, and may have only ASCII letters, digits, -, _ and ."
-    fail Mistake { line, message: "{rule} (found U+{Int(char).hex(4).upper_ascii()})" }
-  }
-}
-
-// Returns none for a line that's blank, or has only a comment.
-pub fn Entry.read(line: Int, text: Str) -> Entry? {
-  (content, comment) = text.cut('#')
-  words = content.words().list()
-
-  // This comes first, so that even a control character in the name is given by its code.
-  if words is ["supply", ..] and words[1..].first_where(word => not word.has('=')) is some(name) {
-    check_supply_name(line, name)
-  }
-
+fn flaw_in_characters(text: Str, content: Str, words: [Str]) -> Text? {
   if text.trim().chars.any(is_line_break) {
-    fail Mistake { line, message: "the line has a line break that isn't LF or CR LF" }
+    return "the line has a line break that isn't LF or CR LF"
   }
 
   // A # that touches a word may be meant as part of it, and would drop the rest of the line.
-  if comment is not none and content.bytes.last() is some(before) and before is not ' ' | '\t' {
-    message = "# begins a comment, and must start the line or follow a space or a tab"
-    fail Mistake { line, message }
+  has_comment = content.size < text.size
+  if has_comment and content.bytes.last() is some(before) and before is not ' ' | '\t' {
+    return "# begins a comment, and must start the line or follow a space or a tab"
   }
 
-  var entry = Entry { line, kind: try words.first(), names: [], fields: Map() }
   if words.any(word => word.chars.any(char => char.is_unsafe_to_print())) {
-    fail entry.mistake("the line has a control character")
+    return "the line has a control character"
   }
+
+  none
+}
+
+// Splits any line, even a badly written one. `check_writing` refuses those.
+pub fn Entry.split(line: Int, text: Str) -> Entry {
+  (content, _) = text.cut('#')
+  words = content.words().list()
+  flaw = flaw_in_characters(text, content, words)
+  var entry = Entry { line, kind: words.first() else "", names: [], fields: Map(), flaw }
+  if words.is_empty() { return entry }
 
   for word in words[1..] {
     match word.cut('=') {
       (key, some(value)) => {
-        if entry.fields.has(key) { fail entry.mistake("{key}= is given twice") }
+        if entry.fields.has(key) and entry.flaw is none { entry.flaw = "{key}= is given twice" }
         entry.fields[key] = value
       }
       (name, none) => entry.names.push(name)
@@ -63,6 +56,10 @@ pub fn Entry.read(line: Int, text: Str) -> Entry? {
   }
 
   entry
+}
+
+pub fn Entry.check_writing(self) {
+  if @flaw is some(flaw) { fail @mistake(flaw) }
 }
 
 pub fn Entry.mistake(self, message: Str) -> Mistake { Mistake { line: @line, message } }

@@ -1,4 +1,4 @@
-import ./room { Celsius, CubicMetersPerSecond, KilojoulesPerDegree, Kilowatts, Seconds }
+import ./room { Celsius, CubicMetersPerSecond, Duty, KilojoulesPerDegree, Kilowatts, Seconds }
 
 const sample = """
   # A line may name a zone or a unit that's further down.
