@@ -5,11 +5,12 @@ import system
 import ./report
 import ./room_file
 import ./study
+import ./conclusion { Conclusion, conclude }
 
 const exit_bad_input: u8 = 2
 const exit_output_lost: u8 = 4
 
-table exit_code(conclusion: report.Conclusion) -> u8 {
+table exit_code(conclusion: Conclusion) -> u8 {
   :all_safe      => 0
   :some_overheat => 1
   :undecided     => 3
@@ -47,7 +48,7 @@ fn main() -> u8 {
   // Once there's a study, the exit code is its conclusion, unless the report was lost.
   claim every study.run_trials(_, _) returned found {
     result == 4
-      or result == match report.conclusion(found) {
+      or result == match conclude(found) {
         :all_safe => 0
         :some_overheat => 1
         :undecided => 3
@@ -98,5 +99,5 @@ fn main() -> u8 {
     return report_error(exit_output_lost, "the report is incomplete: {e}")
   }
 
-  exit_code(report.conclusion(trials))
+  exit_code(conclude(trials))
 }

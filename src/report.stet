@@ -4,30 +4,7 @@ import ./model { Failed, Temperature, degree, temperature_of }
 import ./room { Room, Zone }
 import ./study { Trial }
 import ./verdict { Verdict }
-
-pub type Conclusion = some_overheat | undecided | all_safe
-
-pub fn conclusion(trials: [Trial]) -> Conclusion {
-  claim (result is :all_safe) == every trial in trials {
-    every finding in trial.findings { finding.outcome.verdict is :safe }
-  }
-
-  claim (result is :some_overheat) == any trial in trials {
-    any finding in trial.findings { finding.outcome.verdict is :overheats(_) }
-  }
-
-  if trials.any(trial => trial.findings.any(finding => finding.outcome.verdict is :overheats(_))) {
-    :some_overheat
-  } else if trials.all(is_all_safe) {
-    :all_safe
-  } else {
-    :undecided
-  }
-}
-
-fn is_all_safe(trial: Trial) -> Bool {
-  trial.findings.all(finding => finding.outcome.verdict is :safe)
-}
+import ./conclusion { conclude, first_overheating, is_all_safe, worst_case }
 
 // A room that's safe with nothing failed is what the reader expects, so that gets no table.
 fn is_shown(trial: Trial) -> Bool { trial.failed is not :nothing or not is_all_safe(trial) }
@@ -37,7 +14,7 @@ pub fn render(room: Room, trials: [Trial], duration: Duration) -> Text {
 
   // An all-clear names every zone that warms with nothing failed.
   claim every trial in trials {
-    if conclusion(trials) is :all_safe and trial.failed is :nothing {
+    if conclude(trials) is :all_safe and trial.failed is :nothing {
       result.contains(drift_warnings(room.zones, trial.at_end))
     }
   }
@@ -116,72 +93,6 @@ fn heading(room: Room, failed: Failed) -> Text {
   }
 }
 
-data Overheating { failed: Failed, rack: Size, time: Duration }
-
-// Whether `found` is one of the trial's crossings, with its own failed unit, rack and time.
-spec fn happens_in(found: Overheating, trial: Trial) -> Bool {
-  found.failed == trial.failed and any finding in trial.findings {
-    finding.rack == found.rack
-      and finding.outcome.verdict is :overheats(crossing)
-      and crossing.time == found.time
-  }
-}
-
-// Whether no rack overheats sooner than `found`, or at all if that's none.
-spec fn has_nothing_sooner(trial: Trial, found: Overheating?) -> Bool {
-  every finding in trial.findings {
-    if finding.outcome.verdict is :overheats(crossing) {
-      found is some(first) and first.time <= crossing.time
-    }
-  }
-}
-
-fn first_overheating(trial: Trial) -> Overheating? {
-  claim if result is some(first) { happens_in(first, trial) }
-  claim has_nothing_sooner(trial, result)
-
-  first = try trial.findings.first()
-  :overheats(crossing) = first.outcome.verdict else return none
-  Overheating { failed: trial.failed, rack: first.rack, time: crossing.time }
-}
-
-fn worst_case(trials: [Trial]) -> Overheating? {
-  claim if result is some(worst) {
-    any trial in trials { happens_in(worst, trial) }
-  }
-
-  claim every trial in trials { has_nothing_sooner(trial, result) }
-
-  // No unit or supply is blamed if a rack overheats as soon with nothing failed.
-  claim if result is some(worst) and worst.failed is not :nothing {
-    every trial in trials {
-      every finding in trial.findings {
-        if trial.failed is :nothing and finding.outcome.verdict is :overheats(crossing) {
-          worst.time < crossing.time
-        }
-      }
-    }
-  }
-
-  // A tie between failures goes to the earlier one.
-  claim if result is some(worst) and worst.failed is not :nothing {
-    any at, trial in trials {
-      happens_in(worst, trial) and every earlier in 0..at {
-        every finding in trials[earlier].findings {
-          if finding.outcome.verdict is :overheats(crossing) { worst.time < crossing.time }
-        }
-      }
-    }
-  }
-
-  // Trials in which nothing overheats rank last.
-  firsts = trials.map(first_overheating)
-  at = try firsts.find_min_by(
-    first => (first is none, first?.time else 0s, first?.failed is not some(:nothing))
-  )
-  firsts[at]
-}
-
 fn headline(room: Room, trials: [Trial]) -> Text {
   claim if worst_case(trials) is some(worst) and worst.failed is :unit(unit) {
     result
@@ -202,11 +113,11 @@ fn headline(room: Room, trials: [Trial]) -> Text {
   }
 
   // It never reassures anyone wrongly, and never raises a false alarm.
-  claim result.starts_with("Worst case: ") == (conclusion(trials) is :some_overheat)
+  claim result.starts_with("Worst case: ") == (conclude(trials) is :some_overheat)
   claim (result == "Every rack is safe, whichever unit fails.")
-    == (conclusion(trials) is :all_safe and room.supplies.size == 0)
+    == (conclude(trials) is :all_safe and room.supplies.size == 0)
   claim (result == "Every rack is safe, whichever unit or supply fails.")
-    == (conclusion(trials) is :all_safe and room.supplies.size > 0)
+    == (conclude(trials) is :all_safe and room.supplies.size > 0)
 
   if worst_case(trials) is some(worst) {
     rack = room.racks[worst.rack].name
@@ -215,7 +126,7 @@ fn headline(room: Room, trials: [Trial]) -> Text {
       some(name) => "Worst case: {rack} overheats {time} after {name} fails."
       none => "Worst case: {rack} overheats after {time}, with nothing failed."
     }
-  } else if conclusion(trials) is not :all_safe {
+  } else if conclude(trials) is not :all_safe {
     "No rack overheated during the run, but some are undecided."
   } else if room.supplies.is_empty() {
     "Every rack is safe, whichever unit fails."

@@ -214,7 +214,7 @@ test "a room is called safe just when it is, with nothing failed and after each 
   findings = ordinary_day(room, 70) + trials[1..].flat_map(trial => trial.findings)
   is_safe = findings.all(finding => finding.outcome.verdict is :safe)
   expect render(room, trials, 70s).starts_with("Every rack is safe") == is_safe
-  expect (conclusion(trials) is :all_safe) == is_safe
+  expect (conclude(trials) is :all_safe) == is_safe
 }
 
 // Each zone's last temperature with nothing failed, as a rack that gives off no heat would find it.
