@@ -1,21 +1,23 @@
 // Decides what a study comes to: whether the room is safe, and which crossing is the worst.
 import ./model { Failed }
-import ./study { Trial }
+import ./study { Study, Trial }
 
 pub type Conclusion = some_overheat | undecided | all_safe
 
-pub fn conclude(trials: [Trial]) -> Conclusion {
-  claim (result is :all_safe) == every trial in trials {
+pub fn conclude(study: Study) -> Conclusion {
+  claim (result is :all_safe) == every trial in study.trials {
     every finding in trial.findings { finding.outcome.verdict is :safe }
   }
 
-  claim (result is :some_overheat) == any trial in trials {
+  claim (result is :some_overheat) == any trial in study.trials {
     any finding in trial.findings { finding.outcome.verdict is :overheats(_) }
   }
 
-  if trials.any(trial => trial.findings.any(finding => finding.outcome.verdict is :overheats(_))) {
+  if study.trials.any(
+    trial => trial.findings.any(finding => finding.outcome.verdict is :overheats(_))
+  ) {
     :some_overheat
-  } else if trials.all(is_all_safe) {
+  } else if study.trials.all(is_all_safe) {
     :all_safe
   } else {
     :undecided
@@ -55,39 +57,33 @@ pub fn first_overheating(trial: Trial) -> Overheating? {
   Overheating { failed: trial.failed, rack: first.rack, time: crossing.time }
 }
 
-pub fn worst_case(trials: [Trial]) -> Overheating? {
+pub fn worst_case(study: Study) -> Overheating? {
   claim if result is some(worst) {
-    any trial in trials { happens_in(worst, trial) }
+    any trial in study.trials { happens_in(worst, trial) }
   }
 
-  claim every trial in trials { has_nothing_sooner(trial, result) }
+  claim every trial in study.trials { has_nothing_sooner(trial, result) }
 
   // No unit or supply is blamed if a rack overheats as soon with nothing failed.
   claim if result is some(worst) and worst.failed is not :nothing {
-    every trial in trials {
-      every finding in trial.findings {
-        if trial.failed is :nothing and finding.outcome.verdict is :overheats(crossing) {
-          worst.time < crossing.time
-        }
-      }
+    every finding in study.baseline().findings {
+      if finding.outcome.verdict is :overheats(crossing) { worst.time < crossing.time }
     }
   }
 
-  // A tie between failures goes to the earlier one.
-  claim if result is some(worst) and worst.failed is not :nothing {
-    any at, trial in trials {
+  // A tie goes to the earlier trial.
+  claim if result is some(worst) {
+    any at, trial in study.trials {
       happens_in(worst, trial) and every earlier in 0..at {
-        every finding in trials[earlier].findings {
+        every finding in study.trials[earlier].findings {
           if finding.outcome.verdict is :overheats(crossing) { worst.time < crossing.time }
         }
       }
     }
   }
 
-  // Trials in which nothing overheats rank last.
-  firsts = trials.map(first_overheating)
-  at = try firsts.find_min_by(
-    first => (first is none, first?.time else 0s, first?.failed is not some(:nothing))
-  )
+  // Trials in which nothing overheats rank last. The baseline is first, and so wins any tie.
+  firsts = study.trials.map(first_overheating)
+  at = try firsts.find_min_by(first => (first is none, first?.time else 0s))
   firsts[at]
 }

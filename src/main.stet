@@ -57,16 +57,13 @@ fn main() -> u8 {
 
   // No room is signed off unless every rack was safe with nothing failed.
   claim every study.run_trials(_, _) returned found {
-    result != 0 or any trial in found {
-      trial.failed is :nothing
-        and every finding in trial.findings { finding.outcome.verdict is :safe }
-    }
+    result != 0 or every finding in found.baseline().findings { finding.outcome.verdict is :safe }
   }
 
   // Nor unless every rack was safe after each supply failed.
   claim every study.run_trials(studied, _) returned found {
     result != 0 or every at in 0..studied.supplies.size {
-      any trial in found {
+      any trial in found.trials {
         (trial.failed is :supply(cut) and cut == at)
           and every finding in trial.findings { finding.outcome.verdict is :safe }
       }
@@ -90,14 +87,14 @@ fn main() -> u8 {
     return report_error(exit_bad_input, "{place}: {mistake.message}")
   }
 
-  trials = study.run_trials(room, options.duration.seconds()) catch too_little {
+  finished = study.run_trials(room, options.duration.seconds()) catch too_little {
     problem = "zone {too_little.zone} has too little mass for its airflow"
     return report_error(exit_bad_input, "{name}: {problem}: it needs 0.12kJ/K for each m3/s")
   }
 
-  io.with_stdout(add => add(report.render(room, trials, options.duration))) catch e {
+  io.with_stdout(add => add(report.render(room, finished, options.duration))) catch e {
     return report_error(exit_output_lost, "the report is incomplete: {e}")
   }
 
-  exit_code(conclude(trials))
+  exit_code(conclude(finished))
 }

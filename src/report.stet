@@ -1,53 +1,45 @@
 // Words a study for the engineer: a headline, a line for each trial, and then its racks.
 import unicode
 import ./model { Failed, Temperature, degree, temperature_of }
-import ./room { Room, Zone }
-import ./study { Trial }
+import ./room { Room, Seconds, Zone, name_of_no_failure }
+import ./study { Study, Trial }
 import ./verdict { Verdict }
 import ./conclusion { conclude, first_overheating, is_all_safe, worst_case }
 
-// A room that's safe with nothing failed is what the reader expects, so that gets no table.
-fn is_shown(trial: Trial) -> Bool { trial.failed is not :nothing or not is_all_safe(trial) }
-
-pub fn render(room: Room, trials: [Trial], duration: Duration) -> Text {
-  claim result.starts_with(headline(room, trials))
+pub fn render(room: Room, study: Study, duration: Duration) -> Text {
+  claim result.starts_with(headline(room, study))
 
   // An all-clear names every zone that warms with nothing failed.
-  claim every trial in trials {
-    if conclude(trials) is :all_safe and trial.failed is :nothing {
-      result.contains(drift_warnings(room.zones, trial.at_end))
-    }
+  claim if conclude(study) is :all_safe {
+    result.contains(drift_warnings(room.zones, study.baseline().at_end))
   }
 
-  var report = "{headline(room, trials)}\nEach failure was followed for {time_text(duration)}.\n"
-  if trials.any(trial => trial.failed is :nothing and first_overheating(trial) is not none) {
-    report += "The room overheats even with nothing failed.\n"
+  // A room that's safe with nothing failed is what the reader expects, so that gets no table.
+  baseline = study.baseline()
+  (warnings, shown) = if is_all_safe(baseline) {
+    (drift_warnings(room.zones, baseline.at_end), study.trials[1..])
+  } else {
+    (overheating_warning(baseline), study.trials[..])
   }
 
-  for at, trial in trials {
-    invariant every done in trials[..at] {
-      is_shown(done) or report.contains(drift_warnings(room.zones, done.at_end))
-    }
-
-    if not is_shown(trial) { report += drift_warnings(room.zones, trial.at_end) }
+  var report = "{headline(room, study)}\nEach failure was followed for {time_text(duration)}.\n"
+  report += warnings
+  report += "\n{summary(room, shown)}"
+  for trial in shown {
+    report += "\n{words_for(room, trial.failed).heading}\n{rack_table(room, trial)}"
   }
 
-  report += "\n{summary(room, trials)}"
-  for trial in trials {
-    invariant every done in trials {
-      is_shown(done) or report.contains(drift_warnings(room.zones, done.at_end))
-    }
-
-    if not is_shown(trial) { continue }
-    report += "\n{heading(room, trial.failed)}\n{rack_table(room, trial)}"
-  }
-
-  if trials.any(trial => count_undecided(trial) > 0) {
+  if shown.any(trial => count_undecided(trial) > 0) {
     report += "\nAn undecided rack may yet overheat. A longer run (--for) may settle it,\n"
     report += "unless the units that are left have no capacity to spare.\n"
   }
 
   report
+}
+
+fn overheating_warning(baseline: Trial) -> Text {
+  if first_overheating(baseline) is none { return "" }
+  "The room overheats even with nothing failed.\n"
 }
 
 // Whether the zone ends over a tenth of a degree, or 100,000,000 billionths, above its start.
@@ -76,57 +68,60 @@ fn drift_warning(zone: Zone, at_end: Temperature) -> Text {
   "With nothing failed, zone {zone.name} warms {rise}, so a later failure may be worse.\n"
 }
 
-fn name_of(room: Room, failed: Failed) -> Text? {
+// How the report refers to a trial: in the summary, above its racks, and around the headline's
+// time.
+data TrialWords { row: Text, heading: Text, before_time: Text = "", after_time: Text }
+
+fn words_for(room: Room, failed: Failed) -> TrialWords {
   match failed {
-    :nothing => none
-    :unit(at) => room.units[at].name
-    :supply(at) => "supply {room.supplies[at].name}"
+    :nothing => TrialWords {
+      row: "no failure",
+      heading: "If {name_of_no_failure} fails:",
+      before_time: "after ",
+      after_time: ", with {name_of_no_failure} failed",
+    }
+    :unit(at) => words_for_failure(room.units[at].name, none)
+    :supply(at) => words_for_failure("supply {room.supplies[at].name}", room.supplies[at].outage)
   }
 }
 
-fn heading(room: Room, failed: Failed) -> Text {
-  name = name_of(room, failed) else "nothing"
-  if failed is :supply(at) and room.supplies[at].outage is some(outage) {
-    "If {name} fails for {time_text(outage.units * 1ms)}:"
-  } else {
-    "If {name} fails:"
-  }
+fn words_for_failure(name: Str, outage: Seconds?) -> TrialWords {
+  length = if outage is some(seconds) { " for {time_text(seconds.units * 1ms)}" } else { "" }
+  TrialWords { row: name, heading: "If {name} fails{length}:", after_time: " after {name} fails" }
 }
 
-fn headline(room: Room, trials: [Trial]) -> Text {
-  claim if worst_case(trials) is some(worst) and worst.failed is :unit(unit) {
+fn headline(room: Room, study: Study) -> Text {
+  claim if worst_case(study) is some(worst) and worst.failed is :unit(unit) {
     result
       == "Worst case: {room.racks[worst.rack].name} overheats {time_text(worst.time)} "
         + "after {room.units[unit].name} fails."
   }
 
-  claim if worst_case(trials) is some(worst) and worst.failed is :supply(supply) {
+  claim if worst_case(study) is some(worst) and worst.failed is :supply(supply) {
     result
       == "Worst case: {room.racks[worst.rack].name} overheats {time_text(worst.time)} "
         + "after supply {room.supplies[supply].name} fails."
   }
 
-  claim if worst_case(trials) is some(worst) and worst.failed is :nothing {
+  claim if worst_case(study) is some(worst) and worst.failed is :nothing {
     result
       == "Worst case: {room.racks[worst.rack].name} overheats after {time_text(worst.time)}, "
         + "with nothing failed."
   }
 
   // It never reassures anyone wrongly, and never raises a false alarm.
-  claim result.starts_with("Worst case: ") == (conclude(trials) is :some_overheat)
+  claim result.starts_with("Worst case: ") == (conclude(study) is :some_overheat)
   claim (result == "Every rack is safe, whichever unit fails.")
-    == (conclude(trials) is :all_safe and room.supplies.size == 0)
+    == (conclude(study) is :all_safe and room.supplies.size == 0)
   claim (result == "Every rack is safe, whichever unit or supply fails.")
-    == (conclude(trials) is :all_safe and room.supplies.size > 0)
+    == (conclude(study) is :all_safe and room.supplies.size > 0)
 
-  if worst_case(trials) is some(worst) {
+  if worst_case(study) is some(worst) {
     rack = room.racks[worst.rack].name
     time = time_text(worst.time)
-    match name_of(room, worst.failed) {
-      some(name) => "Worst case: {rack} overheats {time} after {name} fails."
-      none => "Worst case: {rack} overheats after {time}, with nothing failed."
-    }
-  } else if conclude(trials) is not :all_safe {
+    words = words_for(room, worst.failed)
+    "Worst case: {rack} overheats {words.before_time}{time}{words.after_time}."
+  } else if conclude(study) is not :all_safe {
     "No rack overheated during the run, but some are undecided."
   } else if room.supplies.is_empty() {
     "Every rack is safe, whichever unit fails."
@@ -144,10 +139,9 @@ fn summary(room: Room, trials: [Trial]) -> Text {
     ["Failed unit", "First to overheat", "After", "Overheat", "Undecided", "Safe"],
   ]
   for trial in trials {
-    if not is_shown(trial) { continue }
     first = first_overheating(trial)
     rows.push([
-      name_of(room, trial.failed) else "no failure",
+      words_for(room, trial.failed).row,
       if first is some(found) { room.racks[found.rack].name } else { "-" },
       if first is some(found) { time_text(found.time) } else { "-" },
       "{trial.findings.count(finding => finding.outcome.verdict is :overheats(_))}",

@@ -26,9 +26,9 @@ test "a supply's heading has its outage, written like any other time" {
     supply mains outage=3723.999s
     supply blink outage=0s
     """)
-  expect heading(room, :supply(0)) == "If supply feed-a fails:"
-  expect heading(room, :supply(1)) == "If supply mains fails for 1h 02m 03s:"
-  expect heading(room, :supply(2)) == "If supply blink fails for 0s:"
+  expect words_for(room, :supply(0)).heading == "If supply feed-a fails:"
+  expect words_for(room, :supply(1)).heading == "If supply mains fails for 1h 02m 03s:"
+  expect words_for(room, :supply(2)).heading == "If supply blink fails for 0s:"
 }
 
 // Returns none if the file is refused. Its rack overheats in every run, so that each is shown.
@@ -146,8 +146,8 @@ test "the tables read back as the study" (
   // The racks are reversed, so that a rack's position isn't its zone's.
   var room = room_of(zones, units, supplies[..count])
   room.racks.reverse()
-  trials = study.run_trials(room, 70)
-  report = render(room, trials, 70s)
+  studied = study.run_trials(room, 70)
+  report = render(room, studied, 70s)
   sections = report.split_text("\n\n").map(section => section.lines())
   verdicts = ordinary_day(room, 70).map(finding => finding.outcome.verdict)
   if verdicts.any(each_one => each_one is :overheats(_)) {
@@ -158,7 +158,7 @@ test "the tables read back as the study" (
     expect sections[0].size == 2
   }
 
-  shown = trials[if verdicts == [:safe, :safe, :safe] { 1 } else { 0 }..]
+  shown = studied.trials[if verdicts == [:safe, :safe, :safe] { 1 } else { 0 }..]
   expect sections[1].size == 1 + shown.size
   for at, trial in shown {
     (label, title) = match trial.failed {
@@ -186,7 +186,7 @@ test "the tables read back as the study" (
 fn ordinary_day(room: Room, seconds: Int) -> List<Finding> {
   var units: List<Unit> = [Unit { name: "idle", zone: 0, capacity: 0, duty: :running(0) }]
   units.append(room.units.filter(unit => unit.duty is :running(_)))
-  study.run_trials(Room { ..room, units, supplies: [] }, seconds)[1].findings
+  study.run_trials(Room { ..room, units, supplies: [] }, seconds).trials[1].findings
 }
 
 test "a room is called safe just when it is, with nothing failed and after each failure" (
@@ -210,11 +210,11 @@ test "a room is called safe just when it is, with nothing failed and after each 
     })
   }
 
-  trials = study.run_trials(room, 70)
-  findings = ordinary_day(room, 70) + trials[1..].flat_map(trial => trial.findings)
+  studied = study.run_trials(room, 70)
+  findings = ordinary_day(room, 70) + studied.trials[1..].flat_map(trial => trial.findings)
   is_safe = findings.all(finding => finding.outcome.verdict is :safe)
-  expect render(room, trials, 70s).starts_with("Every rack is safe") == is_safe
-  expect (conclude(trials) is :all_safe) == is_safe
+  expect render(room, studied, 70s).starts_with("Every rack is safe") == is_safe
+  expect (conclude(studied) is :all_safe) == is_safe
 }
 
 // Each zone's last temperature with nothing failed, as a rack that gives off no heat would find it.
@@ -274,12 +274,12 @@ test "a unit is blamed just when its failure brings a crossing sooner than any w
 ) {
   set_time_limit(120s)
   room = room_of(zones, units)
-  trials = study.run_trials(room, 70)
+  studied = study.run_trials(room, 70)
   anyway = crossing_times(ordinary_day(room, 70))
-  is_to_blame = trials[1..].any(
+  is_to_blame = studied.trials[1..].any(
     trial => crossing_times(trial.findings).any(time => anyway.all(other => time < other))
   )
-  expect render(room, trials, 70s).lines()[0].contains(" after unit-") == is_to_blame
+  expect render(room, studied, 70s).lines()[0].contains(" after unit-") == is_to_blame
 }
 
 test "the headline goes to the earliest row that has the soonest crossing" (
@@ -289,11 +289,11 @@ test "the headline goes to the earliest row that has the soonest crossing" (
 ) {
   set_time_limit(120s)
   room = room_of(zones, units, supplies)
-  trials = study.run_trials(room, 70)
-  soonest = trials.flat_map(trial => crossing_times(trial.findings)).min() else return
-  first = trials.first_where(trial => crossing_times(trial.findings).has(soonest))
+  studied = study.run_trials(room, 70)
+  soonest = studied.trials.flat_map(trial => crossing_times(trial.findings)).min() else return
+  first = studied.trials.first_where(trial => crossing_times(trial.findings).has(soonest))
     else panic("it's in one of them")
-  expect render(room, trials, 70s).lines()[0].ends_with(match first.failed {
+  expect render(room, studied, 70s).lines()[0].ends_with(match first.failed {
     :nothing => ", with nothing failed."
     :unit(unit) => " after unit-{unit} fails."
     :supply(supply) => " after supply feed-{supply} fails."

@@ -29,6 +29,9 @@ pub data Rack { name: Text, zone: Size, heat: Kilowatts, limit: Celsius }
 // A feed or a loop that all of `units` need. If it has no outage, it never comes back.
 pub data Supply { name: Text, units: List<Size>, outage: Seconds? }
 
+// The report calls it this when no unit or supply has failed, so no running unit may have the name.
+pub const name_of_no_failure = "nothing"
+
 // The other parts name a zone by its position in `zones`, and a unit by its position in `units`.
 pub data Room {
   zones: List<Zone>,

@@ -1,6 +1,6 @@
 // Reads a room file. README.md describes the format.
 import ./entry { Entry, Mistake }
-import ./room { Airflow, Rack, Room, Supply, Unit, Zone }
+import ./room { Airflow, Rack, Room, Supply, Unit, Zone, name_of_no_failure }
 
 // Each zone's or unit's position in the room, by its name.
 type ZonePositions = Map<Text, Size>
@@ -132,9 +132,9 @@ fn read_airflow(entry: Entry, zone_positions: ZonePositions) -> Airflow {
 
 fn read_running_unit(entry: Entry, zone_positions: ZonePositions) -> Unit {
   entry.allow_only(["zone", "capacity", "restart"])
-  if entry.name() == "nothing" {
+  if entry.name() == name_of_no_failure {
     fail entry.mistake(
-      "a running unit can't be named nothing, which the report uses for no failure"
+      "a running unit can't be named {name_of_no_failure}, which the report uses for no failure"
     )
   }
 

@@ -17,6 +17,13 @@ pub type Trial {
 }
   claim is_worst_first(@findings)
 
+// Every run of the room. The first is the baseline, the only one in which nothing fails.
+pub type Study { pub readonly trials: List<Trial> }
+  claim @trials.size > 0
+  claim every at, trial in @trials { (trial.failed is :nothing) == (at == 0) }
+
+pub fn Study.baseline(self) -> read Trial { @trials[0] }
+
 // Racks that overheat come first, soonest at the top, and the safe ones come last. Racks that tie
 // stay in the order of the file.
 spec fn belongs_above(above: Finding, below: Finding) -> Bool {
@@ -74,29 +81,25 @@ spec fn ends_as(trial: Trial, model: Model, seconds: Int) -> Bool {
   verdict.are_last_temperatures(trial.at_end, model, seconds * model.steps_per_second)
 }
 
-pub fn run_trials(room: Room, seconds: Int) -> List<Trial> {
-  // Nothing fails in the first trial.
-  claim if succeeds { result.size > 0 and result[0].failed is :nothing }
-
-  // Then each running unit is failed once, in the order of the file, and no standby is.
+pub fn run_trials(room: Room, seconds: Int) -> Study {
+  // After the baseline, each running unit is failed once, in the order of the file, and no standby.
   claim if succeeds {
-    result.size > room.supplies.size
-      and result[1..result.size - room.supplies.size].map(trial => if trial.failed is :unit(unit) {
-        Int(unit)
-      } else {
-        -1
-      }) == range_list(0, room.units.size).filter(at => room.units[at].duty is :running(_))
+    result.trials.size > room.supplies.size
+      and result.trials[1..result.trials.size - room.supplies.size].map(
+        trial => if trial.failed is :unit(unit) { Int(unit) } else { -1 }
+      ) == range_list(0, room.units.size).filter(at => room.units[at].duty is :running(_))
   }
 
   // The last trials fail each supply once, in the order of the file.
   claim if succeeds {
     every at in 0..room.supplies.size {
-      result[result.size - room.supplies.size + at].failed is :supply(supply) and supply == at
+      result.trials[result.trials.size - room.supplies.size + at].failed is :supply(supply)
+        and supply == at
     }
   }
 
   claim if succeeds {
-    every trial in result {
+    every trial in result.trials {
       trial.failed.is_in(room)
         and are_findings_of(
           trial.findings,
@@ -108,7 +111,7 @@ pub fn run_trials(room: Room, seconds: Int) -> List<Trial> {
   }
 
   claim if succeeds {
-    every trial in result { ends_as(trial, Model.for_trial(room, trial.failed), seconds) }
+    every trial in result.trials { ends_as(trial, Model.for_trial(room, trial.failed), seconds) }
   }
 
   var to_fail: List<Failed> = [:nothing]
@@ -126,7 +129,7 @@ pub fn run_trials(room: Room, seconds: Int) -> List<Trial> {
     to_fail[to_fail.size - room.supplies.size + at] is :supply(supply) and supply == at
   }
 
-  cores.map(to_fail, failed => run_trial(room, failed, seconds))
+  Study { trials: cores.map(to_fail, failed => run_trial(room, failed, seconds)) }
 }
 
 fn run_trial(room: Room, failed: Failed, seconds: Int) -> Trial {

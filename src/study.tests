@@ -18,7 +18,7 @@ test "each running unit fails alone, and racks come in the order they overheat" 
     rack delicate zone=west heat=0kW limit=24C
     """)
 
-  trials = run_trials(room, 600)
+  trials = run_trials(room, 600).trials
   expect trials.map(trial => trial.failed) == [:nothing, :unit(0), :unit(2)]
   expect trials[1].findings.map(finding => (finding.rack, finding.outcome.verdict)) == [
     (4, :overheats(Crossing { step: 1201, time: 120s })),
@@ -37,7 +37,7 @@ test "a rack that starts over its limit comes before one that starts at it" {
     rack at-limit zone=closet heat=5kW limit=27C
     rack over zone=closet heat=5kW limit=26C
     """)
-  expect run_trials(room, 1)[1].findings.map(finding => finding.rack) == [1, 0]
+  expect run_trials(room, 1).trials[1].findings.map(finding => finding.rack) == [1, 0]
 }
 
 // The ticket's words: whether the unit at position `at` is cooling, this many seconds into the run.
@@ -103,7 +103,7 @@ test "agrees with a plain simulation" (
 ) {
   set_time_limit(120s)
   room = room_of(zones, units, supplies)
-  for trial in run_trials(room, 60) {
+  for trial in run_trials(room, 60).trials {
     history = plain_history(room, trial.failed, 90)
     for finding in trial.findings {
       rack = room.racks[finding.rack]
@@ -131,12 +131,13 @@ test "each supply is failed once, and changes nothing in the other runs" (
   supplies: [SomeSupply; 2],
 ) {
   set_time_limit(120s)
-  trials = run_trials(room_of(zones, units, supplies), 60)
-  without = run_trials(room_of(zones, units.map(unit => SomeUnit { ..unit, restart: 0 })), 60)
+  trials = run_trials(room_of(zones, units, supplies), 60).trials
+  without =
+    run_trials(room_of(zones, units.map(unit => SomeUnit { ..unit, restart: 0 })), 60).trials
   expect trials[..without.size] == without
   expect trials[without.size..].map(trial => trial.failed) == [:supply(0), :supply(1)]
   expect trials.last()?.findings
-    == run_trials(room_of(zones, units, supplies[1..]), 60).last()?.findings
+    == run_trials(room_of(zones, units, supplies[1..]), 60).trials.last()?.findings
 }
 
 test "a rack that's called safe while tanks are cooling doesn't overheat once they've run out" (
@@ -152,8 +153,8 @@ test "a rack that's called safe while tanks are cooling doesn't overheat once th
     room.units.push(Unit { name: "tank", zone: at, capacity: 99, duty })
   }
 
-  longer = run_trials(room, 300)
-  for at, trial in run_trials(room, 20) {
+  longer = run_trials(room, 300).trials
+  for at, trial in run_trials(room, 20).trials {
     safe = trial.findings
       .filter(finding => finding.outcome.verdict is :safe)
       .map(finding => finding.rack)
@@ -184,7 +185,7 @@ test "a room with cooling to spare is shown safe, wherever its units are" (
   }))
 
   for edit rack in room.racks { rack.limit = 45 }
-  trials = run_trials(room, 1800)
+  trials = run_trials(room, 1800).trials
   expect trials.size == 3
   for trial in trials {
     expect trial.findings.map(finding => finding.outcome.verdict) == [:safe, :safe, :safe]
@@ -238,7 +239,7 @@ test "no room that a file can describe overflows" (
 
   supplies = [Supply { name: "", units: [0, 1, 2], outage }]
   room = Room { zones, airflows, units, supplies, racks }
-  trials = run_trials(room, 2) catch model.TooLittleMass(_) {
+  trials = run_trials(room, 2).trials catch model.TooLittleMass(_) {
     // Each zone has its own airflow, and that of the zone before it.
     expect [0, 1, 2].any(at => {
       zones[at].mass * 100 < (airflows[at].flow + airflows[(at + 2) % 3].flow) * 12
