@@ -162,7 +162,7 @@ fn rack_table(room: Room, trial: Trial) -> Text {
       room.zones[rack.zone].name,
       "{rack.limit}C",
       temperature_text(finding.outcome.peak),
-      temperature_text(finding.outcome.at_end),
+      temperature_text(trial.at_end[rack.zone]),
       verdict_text(finding.outcome.verdict),
     ])
   }

@@ -98,13 +98,13 @@ test "a temperature never reads as cooler than it is, or a hundredth warmer" (bi
   expect is_rounded_up_to(billionths, temperature_text(billionths))
 }
 
-fn check_rack_line(line: Str, room: Room, finding: Finding) {
+fn check_rack_line(line: Str, room: Room, trial: Trial, finding: Finding) {
   rack = room.racks[finding.rack]
   words = line.words().list()
   expect words[0] == rack.name and words[1] == room.zones[rack.zone].name
   expect read_temperature(words[2]) == model.temperature_of(rack.limit)
   expect is_rounded_up_to(finding.outcome.peak, words[3])
-  expect is_rounded_up_to(finding.outcome.at_end, words[4])
+  expect is_rounded_up_to(trial.at_end[rack.zone], words[4])
   match finding.outcome.verdict {
     :overheats(_) if room.zones[rack.zone].start > rack.limit =>
       expect line.ends_with("  OVERHEATS from the start")
@@ -149,7 +149,7 @@ test "the tables read back as the study" (
   studied = study.run_trials(room, 70)
   report = render(room, studied, 70s)
   sections = report.split_text("\n\n").map(section => section.lines())
-  verdicts = ordinary_day(room, 70).map(finding => finding.outcome.verdict)
+  verdicts = ordinary_day(room, 70).findings.map(finding => finding.outcome.verdict)
   if verdicts.any(each_one => each_one is :overheats(_)) {
     expect sections[0][2..].join("\n") == "The room overheats even with nothing failed."
   } else if verdicts == [:safe, :safe, :safe] {
@@ -172,7 +172,7 @@ test "the tables read back as the study" (
 
     lines = sections[2 + at]
     expect lines[0] == title and lines.size == 2 + room.racks.size
-    for row, finding in trial.findings { check_rack_line(lines[2 + row], room, finding) }
+    for row, finding in trial.findings { check_rack_line(lines[2 + row], room, trial, finding) }
     check_summary_line(sections[1][1 + at], label, lines[2..])
   }
 
@@ -181,12 +181,12 @@ test "the tables read back as the study" (
   expect sections.size == 2 + shown.size + if has_advice { 1 } else { 0 }
 }
 
-// What happens to the racks with nothing failed, found another way: take out the standbys, and fail
-// an extra unit that never cooled anything.
-fn ordinary_day(room: Room, seconds: Int) -> List<Finding> {
+// What happens with nothing failed, found another way: take out the standbys, and fail an extra
+// unit that never cooled anything.
+fn ordinary_day(room: Room, seconds: Int) -> Trial {
   var units: List<Unit> = [Unit { name: "idle", zone: 0, capacity: 0, duty: :running(0) }]
   units.append(room.units.filter(unit => unit.duty is :running(_)))
-  study.run_trials(Room { ..room, units, supplies: [] }, seconds).trials[1].findings
+  study.run_trials(Room { ..room, units, supplies: [] }, seconds).trials[1]
 }
 
 test "a room is called safe just when it is, with nothing failed and after each failure" (
@@ -211,17 +211,16 @@ test "a room is called safe just when it is, with nothing failed and after each 
   }
 
   studied = study.run_trials(room, 70)
-  findings = ordinary_day(room, 70) + studied.trials[1..].flat_map(trial => trial.findings)
+  findings = ordinary_day(room, 70).findings + studied.trials[1..].flat_map(trial => trial.findings)
   is_safe = findings.all(finding => finding.outcome.verdict is :safe)
   expect render(room, studied, 70s).starts_with("Every rack is safe") == is_safe
   expect (conclude(studied) is :all_safe) == is_safe
 }
 
-// Each zone's last temperature with nothing failed, as a rack that gives off no heat would find it.
+// Each zone's last temperature with nothing failed, once each has a rack that gives off no heat.
 fn probe_zones(room: Room, seconds: Int) -> List<Temperature> {
   probes = List.filled_by(room.zones.size, zone => Rack { name: "probe", zone, heat: 0, limit: 0 })
-  findings = ordinary_day(Room { ..room, racks: probes + room.racks }, seconds)
-  findings.sorted_by(finding => finding.rack)[..probes.size].map(finding => finding.outcome.at_end)
+  ordinary_day(Room { ..room, racks: probes + room.racks }, seconds).at_end
 }
 
 fn expected_warnings(room: Room, seconds: Int) -> Text {
@@ -275,7 +274,7 @@ test "a unit is blamed just when its failure brings a crossing sooner than any w
   set_time_limit(120s)
   room = room_of(zones, units)
   studied = study.run_trials(room, 70)
-  anyway = crossing_times(ordinary_day(room, 70))
+  anyway = crossing_times(ordinary_day(room, 70).findings)
   is_to_blame = studied.trials[1..].any(
     trial => crossing_times(trial.findings).any(time => anyway.all(other => time < other))
   )

@@ -8,9 +8,9 @@ pub data Crossing { step: Int, time: Duration }
 
 pub data Run {
   crossings: List<Crossing?>,  // One for each inlet. The other lists have an item for each zone.
-  peaks: List<Heat>,
-  before_last_step: List<Heat>,
-  at_end: List<Heat>,
+  peak_heats: List<Heat>,
+  heats_before_last_step: List<Heat>,
+  last_heats: List<Heat>,
 }
 
 // Whether `time` is the moment, rounded down to a microsecond, at which heat reaches `limit` as it
@@ -77,10 +77,10 @@ pub proof fn is_within_limit_until_crossing(
 
 pub fn simulate(model: Model, inlets: [Inlet], steps: Int) -> Run {
   require steps >= 1, inlets.all(inlet => inlet.zone < model.zones.size)
-  claim result.at_end == physics.heats_after(model, steps)
-  claim result.before_last_step == physics.heats_after(model, steps - 1)
-  claim result.peaks.size == model.zones.size
-  claim every zone, peak in result.peaks { peak == physics.peak_heat(model, zone, steps) }
+  claim result.last_heats == physics.heats_after(model, steps)
+  claim result.heats_before_last_step == physics.heats_after(model, steps - 1)
+  claim result.peak_heats.size == model.zones.size
+  claim every zone, peak in result.peak_heats { peak == physics.peak_heat(model, zone, steps) }
   claim result.crossings.size == inlets.size
   claim every at, inlet in inlets { is_first_crossing(model, inlet, steps, result.crossings[at]) }
 
@@ -140,7 +140,7 @@ pub fn simulate(model: Model, inlets: [Inlet], steps: Int) -> Run {
     alarms = lowest_limits_left(heats.size, inlets, limits, crossings)
   }
 
-  Run { crossings, peaks, before_last_step: before, at_end: heats }
+  Run { crossings, peak_heats: peaks, heats_before_last_step: before, last_heats: heats }
 }
 
 // Returns each zone's lowest limit that hasn't been crossed yet.

@@ -34,8 +34,8 @@ test "a rack that's exactly at its limit hasn't crossed it" {
 test "a crossing is kept, though it lasts for just one step" {
   (failed, run) = run_room("{closet}\nstandby s zone=closet capacity=900kW delay=300.1s", 900)
   expect run.crossings == [Crossing { step: 3001, time: 300s }]
-  expect heat.temperatures(failed.zones, run.peaks) == [27_001_666_667]
-  expect heat.temperatures(failed.zones, run.at_end) == [22 * degree]
+  expect heat.temperatures(failed.zones, run.peak_heats) == [27_001_666_667]
+  expect heat.temperatures(failed.zones, run.last_heats) == [22 * degree]
 }
 
 test "a rack that starts over its limit crosses at once, even if the first step cools it" {

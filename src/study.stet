@@ -13,7 +13,7 @@ pub data Finding { rack: Size, outcome: Outcome }
 pub type Trial {
   pub readonly failed: Failed,
   pub readonly findings: List<Finding>,
-  pub readonly at_end: List<Temperature>,  // One for each zone.
+  pub readonly at_end: List<Temperature>,  // Each zone's last temperature, and so its racks' too.
 }
   claim is_worst_first(@findings)
 
@@ -59,26 +59,22 @@ spec fn is_outcome_of(outcome: Outcome, rack: Rack, model: Model, seconds: Int) 
   inlet = Inlet { zone: rack.zone, limit: rack.limit.units * 10_000_000 }
   steps = seconds * model.steps_per_second
   verdict.is_true_of(outcome.verdict, model, inlet, steps)
-    and verdict.has_temperatures_of(outcome, model, inlet, steps)
+    and verdict.is_peak_of(outcome.peak, model, inlet, steps)
     and (outcome.verdict is not :safe or verdict.is_never_over_limit(model, inlet))
     and (outcome.verdict is not :safe or is_too_slow_to_notice(model, inlet, steps))
 }
 
-// Whether `findings` has each of the racks once, with its true outcome.
-spec fn are_findings_of(findings: [Finding], racks: [Rack], model: Model, seconds: Int) -> Bool {
-  findings.size == racks.size
+// Whether `trial` has each of the racks once, with its true outcome, and each zone's true end.
+spec fn is_trial_of(trial: Trial, racks: [Rack], model: Model, seconds: Int) -> Bool {
+  verdict.are_last_temperatures(trial.at_end, model, seconds * model.steps_per_second)
+    and trial.findings.size == racks.size
     and (every rack in 0..racks.size {
-      any finding in findings { finding.rack == rack }
+      any finding in trial.findings { finding.rack == rack }
     })
-    and every finding in findings {
+    and every finding in trial.findings {
       finding.rack < racks.size
         and is_outcome_of(finding.outcome, racks[finding.rack], model, seconds)
     }
-}
-
-// Whether `trial` has every zone's temperature at the end of a run of `seconds`.
-spec fn ends_as(trial: Trial, model: Model, seconds: Int) -> Bool {
-  verdict.are_last_temperatures(trial.at_end, model, seconds * model.steps_per_second)
 }
 
 pub fn run_trials(room: Room, seconds: Int) -> Study {
@@ -101,17 +97,8 @@ pub fn run_trials(room: Room, seconds: Int) -> Study {
   claim if succeeds {
     every trial in result.trials {
       trial.failed.is_in(room)
-        and are_findings_of(
-          trial.findings,
-          room.racks,
-          Model.for_trial(room, trial.failed),
-          seconds,
-        )
+        and is_trial_of(trial, room.racks, Model.for_trial(room, trial.failed), seconds)
     }
-  }
-
-  claim if succeeds {
-    every trial in result.trials { ends_as(trial, Model.for_trial(room, trial.failed), seconds) }
   }
 
   var to_fail: List<Failed> = [:nothing]
@@ -135,10 +122,9 @@ pub fn run_trials(room: Room, seconds: Int) -> Study {
 fn run_trial(room: Room, failed: Failed, seconds: Int) -> Trial {
   require failed.is_in(room)
   claim if succeeds {
-    are_findings_of(result.findings, room.racks, Model.for_trial(room, failed), seconds)
+    is_trial_of(result, room.racks, Model.for_trial(room, failed), seconds)
   }
 
-  claim if succeeds { ends_as(result, Model.for_trial(room, failed), seconds) }
   claim if succeeds { result.failed == failed and is_worst_first(result.findings) }
   claim fails == model.has_too_little_mass(room)
 

@@ -111,7 +111,7 @@ test "agrees with a plain simulation" (
       inlet = history.map(temperatures => temperatures[rack.zone])
       peak = inlet[..=6000].max() else panic("it isn't empty")
       expect (F64(finding.outcome.peak) / 1e9 - peak).abs() < tolerance
-      expect (F64(finding.outcome.at_end) / 1e9 - inlet[6000]).abs() < tolerance
+      expect (F64(trial.at_end[rack.zone]) / 1e9 - inlet[6000]).abs() < tolerance
       match finding.outcome.verdict {
         :overheats(crossing) => {
           tick = crossing.time.ms() / 10

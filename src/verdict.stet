@@ -11,7 +11,7 @@ pub type Verdict =
   | not_shown_safe  // It isn't warming now, but nothing rules out that it overheats later.
   | safe
 
-pub data Outcome { verdict: Verdict, peak: Temperature, at_end: Temperature }
+pub data Outcome { verdict: Verdict, peak: Temperature }
 
 // An outcome for each inlet, and the last temperature of each zone, even one that has no inlet.
 pub data Judgment { outcomes: List<Outcome>, at_end: List<Temperature> }
@@ -36,11 +36,10 @@ pub spec fn is_true_of(verdict: Verdict, model: Model, inlet: Inlet, steps: Int)
   }
 }
 
-// Whether `outcome` has the highest and the last temperature of the inlet's zone.
-pub spec fn has_temperatures_of(outcome: Outcome, model: Model, inlet: Inlet, steps: Int) -> Bool {
+// Whether `peak` is the highest temperature of the inlet's zone.
+pub spec fn is_peak_of(peak: Temperature, model: Model, inlet: Inlet, steps: Int) -> Bool {
   zone = model.zones.get(inlet.zone) else return false
-  outcome.peak == physics.temperature(zone, physics.peak_heat(model, inlet.zone, steps))
-    and outcome.at_end == physics.temperature(zone, physics.heat_after(model, inlet.zone, steps))
+  peak == physics.temperature(zone, physics.peak_heat(model, inlet.zone, steps))
 }
 
 // Whether `at_end` has the last temperature of every zone.
@@ -60,10 +59,7 @@ pub fn judge(model: Model, inlets: [Inlet], steps: Int) -> Judgment {
   require steps >= 1, inlets.all(inlet => inlet.zone < model.zones.size)
   claim result.outcomes.size == inlets.size
   claim every at, inlet in inlets { is_true_of(result.outcomes[at].verdict, model, inlet, steps) }
-  claim every at, inlet in inlets {
-    has_temperatures_of(result.outcomes[at], model, inlet, steps)
-  }
-
+  claim every at, inlet in inlets { is_peak_of(result.outcomes[at].peak, model, inlet, steps) }
   claim are_last_temperatures(result.at_end, model, steps)
 
   // A peak never contradicts the verdict beside it.
@@ -77,15 +73,15 @@ pub fn judge(model: Model, inlets: [Inlet], steps: Int) -> Judgment {
   }
 
   finished = run.simulate(model, inlets, steps)
-  ceilings = ceiling.find(model, steps, finished.at_end, search_rounds(steps))
-  peaks = heat.temperatures(model.zones, finished.peaks)
-  at_end = heat.temperatures(model.zones, finished.at_end)
+  ceilings = ceiling.find(model, steps, finished.last_heats, search_rounds(steps))
+  peaks = heat.temperatures(model.zones, finished.peak_heats)
   var outcomes = List<Outcome>()
   for at, inlet in inlets {
     zone = inlet.zone
+    last_gain = finished.last_heats[zone] - finished.heats_before_last_step[zone]
     verdict = if finished.crossings[at] is some(crossing) {
       Verdict.overheats(crossing)
-    } else if finished.at_end[zone] - finished.before_last_step[zone] > flicker(model, zone) {
+    } else if last_gain > flicker(model, zone) {
       Verdict.still_warming
     } else if ceilings[zone] is some(highest) and highest <= inlet.limit {
       Verdict.safe
@@ -93,8 +89,8 @@ pub fn judge(model: Model, inlets: [Inlet], steps: Int) -> Judgment {
       Verdict.not_shown_safe
     }
 
-    outcomes.push(Outcome { verdict, peak: peaks[zone], at_end: at_end[zone] })
+    outcomes.push(Outcome { verdict, peak: peaks[zone] })
   }
 
-  Judgment { outcomes, at_end }
+  Judgment { outcomes, at_end: heat.temperatures(model.zones, finished.last_heats) }
 }
