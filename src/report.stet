@@ -131,7 +131,7 @@ fn headline(room: Room, study: Study) -> Text {
 }
 
 fn count_undecided(trial: Trial) -> Int {
-  trial.findings.count(finding => finding.outcome.verdict is :still_warming | :not_shown_safe)
+  trial.findings.count(finding => finding.outcome.verdict is :still_warming | :may_warm_later)
 }
 
 fn summary(room: Room, trials: [Trial]) -> Text {
@@ -178,7 +178,7 @@ fn verdict_text(verdict: Verdict) -> Text {
     :overheats(crossing) if crossing.step == 0 => "OVERHEATS from the start"
     :overheats(crossing) => "OVERHEATS after {time_text(crossing.time)}"
     :still_warming => "undecided: still warming"
-    :not_shown_safe => "undecided: may warm later"
+    :may_warm_later => "undecided: may warm later"
     :safe => "safe"
   }
 }

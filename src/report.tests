@@ -111,7 +111,7 @@ fn check_rack_line(line: Str, room: Room, trial: Trial, finding: Finding) {
     :overheats(crossing) =>
       expect words[5..7].join(" ") == "OVERHEATS after" and is_shown_as(crossing.time, words[7..])
     :still_warming => expect line.ends_with("  undecided: still warming")
-    :not_shown_safe => expect line.ends_with("  undecided: may warm later")
+    :may_warm_later => expect line.ends_with("  undecided: may warm later")
     :safe => expect words[5..].join(" ") == "safe"
   }
 }

@@ -59,6 +59,9 @@ pub spec fn is_first_crossing(model: Model, inlet: Inlet, steps: Int, crossing: 
 // Nobody is told that they have longer than they do: the rack is within its limit after every step
 // that has ended by the crossing's time. And that time is no earlier than the last such step's end,
 // but for rounding.
+//
+// Nothing calls this, and no other proof needs it. It stands alone as a promise to the user, and
+// would fail if `is_first_crossing` ever allowed a time that's too late.
 pub proof fn is_within_limit_until_crossing(
   model: Model,
   inlet: Inlet,

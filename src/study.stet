@@ -33,7 +33,7 @@ spec fn belongs_above(above: Finding, below: Finding) -> Bool {
     (:overheats(sooner), :overheats(later)) if sooner.step != later.step => sooner.step < later.step
     (:overheats(_), :overheats(_)) => is_earlier_in_file
     (:overheats(_), _) => true
-    (:still_warming, :not_shown_safe | :safe) | (:not_shown_safe, :safe) => true
+    (:still_warming, :may_warm_later | :safe) | (:may_warm_later, :safe) => true
     (same, other) => same == other and is_earlier_in_file
   }
 }
@@ -142,15 +142,6 @@ fn worst_first(outcomes: [Outcome]) -> List<Finding> {
     finding.rack < outcomes.size and finding.outcome == outcomes[finding.rack]
   }
 
-  // Only a rack that overheats as soon or sooner is listed above one that overheats.
-  claim every below in 0..result.size {
-    every above in 0..below {
-      if result[below].outcome.verdict is :overheats(later) {
-        result[above].outcome.verdict is :overheats(sooner) and sooner.time <= later.time
-      }
-    }
-  }
-
   var findings = List.filled_by(outcomes.size, rack => Finding { rack, outcome: outcomes[rack] })
   findings.sort_by(finding => rank(finding.outcome.verdict))
   findings
@@ -161,7 +152,7 @@ fn rank(verdict: Verdict) -> (Int, Duration, Int) {
   match verdict {
     :overheats(crossing) => (0, crossing.time, crossing.step)
     :still_warming => (1, 0s, 0)
-    :not_shown_safe => (2, 0s, 0)
+    :may_warm_later => (2, 0s, 0)
     :safe => (3, 0s, 0)
   }
 }

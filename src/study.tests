@@ -119,7 +119,7 @@ test "agrees with a plain simulation" (
           expect inlet[..tick].all(temperature => temperature < limit + tolerance)
         }
         :safe => expect inlet.all(temperature => temperature < limit + tolerance)
-        :still_warming | :not_shown_safe => expect peak < limit + tolerance
+        :still_warming | :may_warm_later => expect peak < limit + tolerance
       }
     }
   }

@@ -8,7 +8,7 @@ import ./run { Crossing }
 pub type Verdict =
   | overheats(Crossing)
   | still_warming
-  | not_shown_safe  // It isn't warming now, but nothing rules out that it overheats later.
+  | may_warm_later  // It isn't warming now, but nothing rules out that it overheats later.
   | safe
 
 pub data Outcome { verdict: Verdict, peak: Temperature }
@@ -32,7 +32,7 @@ pub spec fn is_true_of(verdict: Verdict, model: Model, inlet: Inlet, steps: Int)
   match verdict {
     :overheats(crossing) => run.is_first_crossing(model, inlet, steps, crossing)
     :still_warming => never_crossed and is_warming
-    :not_shown_safe | :safe => never_crossed and not is_warming
+    :may_warm_later | :safe => never_crossed and not is_warming
   }
 }
 
@@ -86,7 +86,7 @@ pub fn judge(model: Model, inlets: [Inlet], steps: Int) -> Judgment {
     } else if ceilings[zone] is some(highest) and highest <= inlet.limit {
       Verdict.safe
     } else {
-      Verdict.not_shown_safe
+      Verdict.may_warm_later
     }
 
     outcomes.push(Outcome { verdict, peak: peaks[zone] })

@@ -25,7 +25,7 @@ test "a rack is safe once its standby has started, and not before" {
 
 test "a rack isn't safe while it depends on a standby that will run out" {
   room = "{closet}\nstandby tank zone=closet capacity=20kW delay=0s lasts=600s"
-  expect verdicts(room, each(1s, 599s, 600s)) == [:not_shown_safe]
+  expect verdicts(room, each(1s, 599s, 600s)) == [:may_warm_later]
   expect verdicts(room, 601s) == [:still_warming]
   expect verdicts(room, 1h) == [:overheats(Crossing { step: 9001, time: 900s })]
 }
@@ -36,9 +36,9 @@ test "a rack is safe once lasting cooling has started, though a standby has yet 
     standby tank zone=closet capacity=20kW delay=0s lasts=600s
     standby spare zone=closet capacity=10kW delay=120s
     """
-  expect verdicts(room, 119s) == [:not_shown_safe]
+  expect verdicts(room, 119s) == [:may_warm_later]
   expect verdicts(room, each(120s, 600s, 1h)) == [:safe]
-  expect verdicts(room.replace("capacity=10kW", "capacity=9.999kW"), 300s) == [:not_shown_safe]
+  expect verdicts(room.replace("capacity=10kW", "capacity=9.999kW"), 300s) == [:may_warm_later]
 }
 
 test "a rack that has cooled down again still overheated" {
@@ -60,7 +60,7 @@ test "a steady rack isn't safe while a neighbor's heat is on its way" {
     unit other zone=hall capacity=10kW
     rack b1 zone=hall heat=5kW limit=25C
     """
-  expect verdicts(room, 1m) == [:still_warming, :not_shown_safe]
+  expect verdicts(room, 1m) == [:still_warming, :may_warm_later]
   expect verdicts(room, 1h) is [:overheats(_), :overheats(_)]
 }
 
@@ -70,7 +70,7 @@ test "a rack that's cooling isn't safe if it will warm up again" {
     zone slab start=10C mass=600kJ/K
     air closet slab flow=1m3/s
     """
-  expect verdicts(room, 1m) == [:not_shown_safe]
+  expect verdicts(room, 1m) == [:may_warm_later]
   expect verdicts(room, 4h) is [:overheats(_)]
 }
 
@@ -110,7 +110,7 @@ test "zones that share their cooling need some to spare before they can be shown
     air closet hall flow=7m3/s
     unit other zone=hall capacity=10kW
     """
-  expect verdicts(room, 1h) == [:not_shown_safe]
+  expect verdicts(room, 1h) == [:may_warm_later]
   expect verdicts(room.replace("capacity=10kW", "capacity=10.001kW"), 1h) == [:safe]
 }
 
