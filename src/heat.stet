@@ -1,12 +1,13 @@
 // One time step: racks add heat, shared air moves it, and cooling units remove it.
-import ./model { Cooler, Heat, Link, Model, Power, Temperature, Zone }
+import ./model { Cooler, Heat, Link, Model, Power, Temperature, Zone, ceil_div }
 import ./physics
 
+// Rounds up, so that rounding can't hide a crossing.
 pub fn temperatures(zones: [Zone], heats: [Heat]) -> List<Temperature> {
   require heats.size == zones.size
   claim result == physics.temperatures(zones, heats)
 
-  List.filled_by(zones.size, at => -(-heats[at]).floor_div(zones[at].mass))
+  List.filled_by(zones.size, at => ceil_div(heats[at], zones[at].mass))
 }
 
 // Returns the power that each zone gets through shared air.

@@ -65,6 +65,10 @@ pub fn Failed.is_in(self, room: Room) -> Bool {
 // The zone would follow its neighbors within a tenth of a second, which not even bare air does.
 pub data TooLittleMass { zone: Text }
 
+// Divides and rounds up, as `Int.ceil_div` does. An i128 has no such method, and its `div_round`
+// would add 3% to the work of every step. This is inline for the same reason.
+pub inline fn ceil_div(amount: i128, divisor: i128) -> i128 { -(-amount).floor_div(divisor) }
+
 pub fn temperature_of(celsius: Celsius) -> Temperature { i128(celsius.units) * (degree / 100) }
 fn power_of(kilowatts: Kilowatts) -> Power { i128(kilowatts.units) * (kilowatt / 1000) }
 

@@ -1,6 +1,6 @@
 // Words a study for the engineer: a headline, a line for each trial, and then its racks.
 import unicode
-import ./model { Failed, Temperature, degree, temperature_of }
+import ./model { Failed, Temperature, ceil_div, degree, temperature_of }
 import ./room { Room, Seconds, Zone, name_of_no_failure }
 import ./study { Study, Trial }
 import ./verdict { Verdict }
@@ -185,7 +185,7 @@ fn verdict_text(verdict: Verdict) -> Text {
 
 // Rounds up, so that a peak reads as over the limit exactly when it is.
 fn temperature_text(temperature: Temperature) -> Text {
-  hundredths = -(-temperature).floor_div(degree / 100)
+  hundredths = ceil_div(temperature, degree / 100)
   sign = if hundredths < 0 { "-" } else { "" }
   "{sign}{hundredths.abs() / 100}.{Int(hundredths.abs() % 100).zero_pad(2)}C"
 }
