@@ -15,6 +15,21 @@ fn refused(message: Str) -> CommandResult {
   CommandResult { exit_code: 2, stderr: "ride-through: {message}\n" }
 }
 
+// Gives the tool `room` on standard input, and checks all that it prints.
+fn expect_report(room: Str, options: Str, exit_code: Int, stdout: Str) {
+  with_tool(() => {
+    expect run_command("- {options}", input: room) == CommandResult { exit_code, stdout }
+  })
+}
+
+// Gives the tool `room` in the file hall.room, and checks that it prints only `message`.
+fn expect_refusal(room: Str, message: Str) {
+  with_tool(() => {
+    write_file("hall.room", room)
+    expect run_command("hall.room") == refused(message)
+  })
+}
+
 test "a rack that overheats exits with 1" with scenarios {
   expected = """
     Worst case: a1 overheats 5m 00s after crac fails.
@@ -69,9 +84,7 @@ test "a room that rides through exits with 0" with scenarios {
     a1    closet  27.00C  23.50C  22.00C  safe
 
     """
-  with_tool(() => {
-    expect run_command("-", input: room) == CommandResult { stdout: expected }
-  })
+  expect_report(room, "", exit_code: 0, stdout: expected)
 }
 
 test "the headline is the soonest of all the failures" with scenarios {
@@ -122,10 +135,7 @@ test "a room that is only cool enough once its standby starts isn't safe" with s
     gpu-1  hall  27.00C  22.75C  22.00C  safe
 
     """
-  with_tool(() => {
-    expect run_command("- --for 30m", input: room)
-      == CommandResult { exit_code: 1, stdout: expected }
-  })
+  expect_report(room, "--for 30m", exit_code: 1, stdout: expected)
 }
 
 test "no unit is blamed for a rack that no unit cools" with scenarios {
@@ -163,10 +173,7 @@ test "no unit is blamed for a rack that no unit cools" with scenarios {
     web-1  west    27.00C  22.00C  22.00C  safe
 
     """
-  with_tool(() => {
-    expect run_command("- --for 10m", input: room)
-      == CommandResult { exit_code: 1, stdout: expected }
-  })
+  expect_report(room, "--for 10m", exit_code: 1, stdout: expected)
 }
 
 test "a failure that comes sooner keeps the headline, above the warning" with scenarios {
@@ -206,10 +213,7 @@ test "a failure that comes sooner keeps the headline, above the warning" with sc
     unless the units that are left have no capacity to spare.
 
     """
-  with_tool(() => {
-    expect run_command("- --for 20m", input: room)
-      == CommandResult { exit_code: 1, stdout: expected }
-  })
+  expect_report(room, "--for 20m", exit_code: 1, stdout: expected)
 }
 
 test "a rack that's undecided only with nothing failed exits with 3" with scenarios {
@@ -239,10 +243,7 @@ test "a rack that's undecided only with nothing failed exits with 3" with scenar
     unless the units that are left have no capacity to spare.
 
     """
-  with_tool(() => {
-    expect run_command("- --for 10m", input: room)
-      == CommandResult { exit_code: 3, stdout: expected }
-  })
+  expect_report(room, "--for 10m", exit_code: 3, stdout: expected)
 }
 
 test "a rack that starts too hot isn't blamed on a unit" with scenarios {
@@ -279,10 +280,7 @@ test "a rack that starts too hot isn't blamed on a unit" with scenarios {
     web-1   hall  32.00C  26.00C  20.00C  safe
 
     """
-  with_tool(() => {
-    expect run_command("- --for 20m", input: room)
-      == CommandResult { exit_code: 1, stdout: expected }
-  })
+  expect_report(room, "--for 20m", exit_code: 1, stdout: expected)
 }
 
 test "the run with nothing failed isn't shown if every rack is safe in it" with scenarios {
@@ -315,9 +313,7 @@ test "the run with nothing failed isn't shown if every rack is safe in it" with 
     net-1  closet  30.00C  23.67C  23.67C  safe
 
     """
-  with_tool(() => {
-    expect run_command("-", input: room) == CommandResult { stdout: expected }
-  })
+  expect_report(room, "", exit_code: 0, stdout: expected)
 }
 
 test "a room that only overheats after a failure gets no warning" with scenarios {
@@ -339,10 +335,7 @@ test "a room that only overheats after a failure gets no warning" with scenarios
     gpu-1  hall  27.00C  28.00C  22.00C  OVERHEATS after 4m 10s
 
     """
-  with_tool(() => {
-    expect run_command("- --for 30m", input: room)
-      == CommandResult { exit_code: 1, stdout: expected }
-  })
+  expect_report(room, "--for 30m", exit_code: 1, stdout: expected)
 }
 
 test "a standby with no delay still waits for a failure" with scenarios {
@@ -414,10 +407,7 @@ test "a supply that never comes back is failed after the units" with scenarios {
     unless the units that are left have no capacity to spare.
 
     """
-  with_tool(() => {
-    expect run_command("- --for 10m", input: room)
-      == CommandResult { exit_code: 1, stdout: expected }
-  })
+  expect_report(room, "--for 10m", exit_code: 1, stdout: expected)
 }
 
 test "a crossing during a restart is reported, though the units then cool the rack" with scenarios {
@@ -461,10 +451,7 @@ test "a crossing during a restart is reported, though the units then cool the ra
     web-1  hall  35.00C  23.95C  23.00C  safe
 
     """
-  with_tool(() => {
-    expect run_command("- --for 200s", input: room)
-      == CommandResult { exit_code: 1, stdout: expected }
-  })
+  expect_report(room, "--for 200s", exit_code: 1, stdout: expected)
 }
 
 test "a standby waits for its own supply, and for no other" with scenarios {
@@ -510,10 +497,7 @@ test "a standby waits for its own supply, and for no other" with scenarios {
     gpu-1  hall  27.00C  26.05C  22.00C  safe
 
     """
-  with_tool(() => {
-    expect run_command("- --for 5m", input: room)
-      == CommandResult { exit_code: 1, stdout: expected }
-  })
+  expect_report(room, "--for 5m", exit_code: 1, stdout: expected)
 }
 
 test "a room that rides through a power cut gets the all-clear" with scenarios {
@@ -541,9 +525,7 @@ test "a room that rides through a power cut gets the all-clear" with scenarios {
     gpu-1  hall  27.00C  23.50C  22.05C  safe
 
     """
-  with_tool(() => {
-    expect run_command("- --for 320s", input: room) == CommandResult { stdout: expected }
-  })
+  expect_report(room, "--for 320s", exit_code: 0, stdout: expected)
 }
 
 test "a tie between a unit and a supply goes to the earlier row" with scenarios {
@@ -591,10 +573,7 @@ test "a tie between a unit and a supply goes to the earlier row" with scenarios 
     unless the units that are left have no capacity to spare.
 
     """
-  with_tool(() => {
-    expect run_command("- --for 4m", input: room)
-      == CommandResult { exit_code: 1, stdout: expected }
-  })
+  expect_report(room, "--for 4m", exit_code: 1, stdout: expected)
 }
 
 test "a run that ends during a restart is undecided" with scenarios {
@@ -630,10 +609,7 @@ test "a run that ends during a restart is undecided" with scenarios {
     unless the units that are left have no capacity to spare.
 
     """
-  with_tool(() => {
-    expect run_command("- --for 1m", input: room)
-      == CommandResult { exit_code: 3, stdout: expected }
-  })
+  expect_report(room, "--for 1m", exit_code: 3, stdout: expected)
 }
 
 test "a restart changes nothing in a file with no supply" with scenarios {
@@ -668,10 +644,7 @@ test "a rack overheats after its standby runs out" with scenarios {
     unless the units that are left have no capacity to spare.
 
     """
-  with_tool(() => {
-    expect run_command("- --for 10m", input: room)
-      == CommandResult { exit_code: 1, stdout: expected }
-  })
+  expect_report(room, "--for 10m", exit_code: 1, stdout: expected)
 }
 
 test "a standby that runs out can bridge the gap to another" with scenarios {
@@ -694,10 +667,7 @@ test "a standby that runs out can bridge the gap to another" with scenarios {
     gpu-1  hall  27.00C  25.00C  22.00C  safe
 
     """
-  with_tool(() => {
-    expect run_command("- --for 30m", input: room)
-      == CommandResult { exit_code: 0, stdout: expected }
-  })
+  expect_report(room, "--for 30m", exit_code: 0, stdout: expected)
 }
 
 test "a standby is full in each run, and may run out before the units restart" with scenarios {
@@ -735,10 +705,7 @@ test "a standby is full in each run, and may run out before the units restart" w
     net-1  hall  35.00C  28.98C  22.00C  safe
 
     """
-  with_tool(() => {
-    expect run_command("- --for 20m", input: room)
-      == CommandResult { exit_code: 1, stdout: expected }
-  })
+  expect_report(room, "--for 20m", exit_code: 1, stdout: expected)
 }
 
 test "a standby on a failed supply lasts from its late start" with scenarios {
@@ -778,10 +745,7 @@ test "a standby on a failed supply lasts from its late start" with scenarios {
     gpu-1  hall  27.00C  52.00C  52.00C  OVERHEATS after 1m 40s
 
     """
-  with_tool(() => {
-    expect run_command("- --for 10m", input: room)
-      == CommandResult { exit_code: 1, stdout: expected }
-  })
+  expect_report(room, "--for 10m", exit_code: 1, stdout: expected)
 }
 
 test "a standby cools only in whole steps, and never if it lasts no time" with scenarios {
@@ -807,10 +771,7 @@ test "a standby cools only in whole steps, and never if it lasts no time" with s
     unless the units that are left have no capacity to spare.
 
     """
-  with_tool(() => {
-    expect run_command("- --for 1s", input: room)
-      == CommandResult { exit_code: 3, stdout: expected }
-  })
+  expect_report(room, "--for 1s", exit_code: 3, stdout: expected)
 }
 
 test "a neighbor's cooling can take over from a standby that has run out" with scenarios {
@@ -843,9 +804,7 @@ test "a neighbor's cooling can take over from a standby that has run out" with s
     net-1  east  27.00C  23.17C  23.17C  safe
 
     """
-  with_tool(() => {
-    expect run_command("-", input: room) == CommandResult { exit_code: 0, stdout: expected }
-  })
+  expect_report(room, "", exit_code: 0, stdout: expected)
 }
 
 const drifting_row = """
@@ -871,9 +830,7 @@ test "an all-clear names a zone that warms with nothing failed" with scenarios {
     a     row   27.00C  26.34C  26.17C  safe
 
     """
-  with_tool(() => {
-    expect run_command("-", input: drifting_row) == CommandResult { stdout: expected }
-  })
+  expect_report(drifting_row, "", exit_code: 0, stdout: expected)
 }
 
 test "raising start= shows the later failure that was warned of" with scenarios {
@@ -920,10 +877,7 @@ test "each zone that gains over 0.1C is named, with racks or without" with scena
     a     west  27.00C  24.00C  24.00C  safe
 
     """
-  with_tool(() => {
-    expect run_command("- --for 30m", input: room)
-      == CommandResult { exit_code: 1, stdout: expected }
-  })
+  expect_report(room, "--for 30m", exit_code: 1, stdout: expected)
 }
 
 test "only a supply's name has to be plain, and a comment may hold a #" with scenarios {
@@ -963,10 +917,7 @@ test "only a supply's name has to be plain, and a comment may hold a #" with sce
     gpu/a,1  café  27.00C  22.00C  22.00C  safe
 
     """
-  with_tool(() => {
-    expect run_command("- --for 10m", input: room)
-      == CommandResult { exit_code: 1, stdout: expected }
-  })
+  expect_report(room, "--for 10m", exit_code: 1, stdout: expected)
 }
 
 const readme: [u8] = embed "../README.md"
@@ -1015,13 +966,11 @@ test "a mistake in a supply exits with 2, and says where" with scenarios {
     supply feed-a crac-1 crac-9
     rack gpu-1 zone=hall heat=50kW limit=27C
     """
-  with_tool(() => {
-    write_file("hall.room", room)
-    expect run_command("hall.room") == refused("hall.room:4: there's no unit named crac-9")
-    write_file("hall.room", room.replace("crac-1 crac-9", "crac-2 outage=30s"))
-    expect run_command("hall.room")
-      == refused("hall.room:4: supply feed-a names only standbys, and needs a running unit")
-  })
+  expect_refusal(room, "hall.room:4: there's no unit named crac-9")
+  expect_refusal(
+    room.replace("crac-1 crac-9", "crac-2 outage=30s"),
+    "hall.room:4: supply feed-a names only standbys, and needs a running unit",
+  )
 }
 
 // Either unit is enough for the rack, which overheats after five minutes with neither.
@@ -1041,10 +990,8 @@ test "a supply's name can't swallow its first unit" with scenarios {
     (",", "U+002C"),
   )
   rule = "a supply's own name comes first, and may have only ASCII letters, digits, -, _ and ."
-  with_tool(() => {
-    write_file("hall.room", "{twin_units}\nsupply feed-a{gap}crac-1 crac-2\n")
-    expect run_command("hall.room") == refused("hall.room:5: {rule} (found {code})")
-  })
+  room = "{twin_units}\nsupply feed-a{gap}crac-1 crac-2\n"
+  expect_refusal(room, "hall.room:5: {rule} (found {code})")
 }
 
 test "a supply can't be repeated under a name that only looks the same" with scenarios {
@@ -1060,12 +1007,10 @@ test "a supply can't be repeated under a name that only looks the same" with sce
 
 test "a supply whose name was forgotten is refused" with scenarios {
   words = each("crac-1 crac-2", "crac-1", "outage=30s crac-1 crac-2", "crac-1 crac-2 # crac-1")
-  with_tool(() => {
-    write_file("hall.room", "{twin_units}\nsupply {words}\n")
-    expect run_command("hall.room") == refused(
-      "hall.room:5: crac-1 is a unit, but a supply's own name comes first, and then its units"
-    )
-  })
+  expect_refusal(
+    "{twin_units}\nsupply {words}\n",
+    "hall.room:5: crac-1 is a unit, but a supply's own name comes first, and then its units",
+  )
 }
 
 test "a # inside a word can't swallow the rest of its line" with scenarios {
@@ -1105,12 +1050,8 @@ test "a mistake in lasts= exits with 2, and says where" with scenarios {
     standby tank zone=hall capacity=60kW delay=20s lasts=-1s
     rack gpu-1 zone=hall heat=50kW limit=27C
     """
-  with_tool(() => {
-    write_file("hall.room", on_a_unit)
-    expect run_command("hall.room") == refused("hall.room:2: unit has no field lasts=")
-    write_file("hall.room", negative)
-    expect run_command("hall.room") == refused("hall.room:3: lasts= must be 0s to 1000000s")
-  })
+  expect_refusal(on_a_unit, "hall.room:2: unit has no field lasts=")
+  expect_refusal(negative, "hall.room:3: lasts= must be 0s to 1000000s")
 }
 
 test "a closed pipe ends it with 141, even for a safe room" with scenarios {
