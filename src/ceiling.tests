@@ -1,9 +1,9 @@
 import ./model { degree }
-import ./room_file
+import ./written_rooms { with_first_unit_failed }
 
 // Fails the first unit, and returns the ceilings that can be found at once.
 fn ceilings_of(text: Str) -> List<Temperature?> {
-  failed = Model.for_trial(room_file.parse(text), :unit(0))
+  (failed, _) = with_first_unit_failed(text)
   find(failed, 0, failed.zones.map(zone => zone.start * zone.mass), 10_000)
 }
 
@@ -41,7 +41,7 @@ test "a standby unit that hasn't started isn't counted on" {
 }
 
 test "a unit that will run out isn't counted on, however late that is" {
-  var failed = Model.for_trial(room_file.parse(pair), :unit(0))
+  var failed = with_first_unit_failed(pair).0
   failed.coolers[0].end_step = each(1, 1_000_000_000)
   expect find(failed, 0, failed.zones.map(zone => zone.start * zone.mass), 10_000) == [none, none]
 }

@@ -1,11 +1,6 @@
 // These tests run the real main on a simulated machine.
 import server/scenarios { CommandResult, run_command, start_command, write_file }
-
-const closet = """
-  zone closet start=22C mass=600kJ/K
-  unit crac zone=closet capacity=20kW
-  rack a1 zone=closet heat=10kW limit=27C
-  """
+import ./written_rooms { closet }
 
 fn with_tool(scene: fn()) {
   scenarios.run(main, autostart: false, files: [("closet.room", closet)], scene)

@@ -1,4 +1,5 @@
 import ./room { Celsius, CubicMetersPerSecond, Duty, KilojoulesPerDegree, Kilowatts, Seconds }
+import ./small_rooms { Place }
 
 const sample = """
   # A line may name a zone or a unit that's further down.
@@ -38,9 +39,7 @@ test "a supply may share a unit's name, and its units with another supply" {
     == Supply { name: "crac-1", units: [0], outage: 0 }
 }
 
-// These come from the whole of each number's range.
-type Place = Int where 0 <= it <= 2
-
+// What each kind of line can say. These come from the whole of each number's range.
 data AnyZone {
   start: Celsius,
   setpoint: Celsius?,
@@ -306,7 +305,7 @@ test "a supply's name is refused for any character but the plain ones" (char: Ch
   check_in_supply_name(char)
 }
 
-test "that holds for all of Latin-1, and for Unicode's spaces and unseen marks" {
+test "only plain characters pass in a supply's name, of Latin-1 and Unicode's spaces and marks" {
   for code in 0..0x100 {
     for first in [0, 0x2000, 0xfe00, 0xe0000] {
       check_in_supply_name(Char.of(u32(first + code)) else panic("it isn't a surrogate"))

@@ -1,11 +1,8 @@
-import ./model { degree, temperature_of }
-import ./room_file
+import ./model { degree }
+import ./written_rooms { closet, with_first_unit_failed }
 
-// Fails the room's first unit.
 fn run_room(text: Str, seconds: Int) -> (Model, Run) {
-  room = room_file.parse(text)
-  failed = Model.for_trial(room, :unit(0))
-  inlets = room.racks.map(rack => Inlet { zone: rack.zone, limit: temperature_of(rack.limit) })
+  (failed, inlets) = with_first_unit_failed(text)
   run = simulate(failed, inlets, seconds * failed.steps_per_second)
   (failed, run)
 }
@@ -13,13 +10,6 @@ fn run_room(text: Str, seconds: Int) -> (Model, Run) {
 fn crossing_times(text: Str, seconds: Int) -> List<Duration?> {
   run_room(text, seconds).1.crossings.map(crossing => crossing?.time)
 }
-
-// It warms one degree a minute.
-const closet = """
-  zone closet start=22C mass=600kJ/K
-  unit crac zone=closet capacity=20kW
-  rack a1 zone=closet heat=10kW limit=27C
-  """
 
 test "a sealed zone overheats after mass times margin over heat" {
   expect crossing_times(closet, 301) == [300s]

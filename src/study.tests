@@ -40,7 +40,8 @@ test "a rack that starts over its limit comes before one that starts at it" {
   expect run_trials(room, 1).trials[1].findings.map(finding => finding.rack) == [1, 0]
 }
 
-// The ticket's words: whether the unit at position `at` is cooling, this many seconds into the run.
+// Whether the unit at position `at` is cooling, this many seconds into the run. It's the rule in
+// NOTES.md in continuous time, and shares nothing with the code that it checks.
 fn is_cooling(room: Room, failed: Failed, at: Size, seconds: F64) -> Bool {
   if failed == :unit(at) { return false }
   if failed is :supply(cut) and room.supplies[cut].units.has(at) {
@@ -212,8 +213,8 @@ test "a room's results don't depend on its size" (
   expect run_trials(larger, minutes * 60) == run_trials(room, minutes * 60)
 }
 
-// These come from the whole of each number's range.
-data AnyZone {
+// A zone with an airflow, a rack and a unit. These come from the whole of each number's range.
+data AnyEquippedZone {
   start: Celsius,
   setpoint: Celsius,
   mass: KilojoulesPerDegree,
@@ -224,7 +225,7 @@ data AnyZone {
 }
 
 test "no room that a file can describe overflows" (
-  any_zones: [AnyZone; 3],
+  any_zones: [AnyEquippedZone; 3],
   limit: Celsius,
   outage: Seconds?,
 ) {

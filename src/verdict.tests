@@ -1,20 +1,10 @@
-import ./model { temperature_of }
-import ./room_file
+import ./written_rooms { closet, with_first_unit_failed }
 
-// Fails the room's first unit.
 fn verdicts(text: Str, duration: Duration) -> List<Verdict> {
-  room = room_file.parse(text)
-  failed = Model.for_trial(room, :unit(0))
-  inlets = room.racks.map(rack => Inlet { zone: rack.zone, limit: temperature_of(rack.limit) })
+  (failed, inlets) = with_first_unit_failed(text)
   judge(failed, inlets, duration.seconds() * failed.steps_per_second).outcomes
     .map(each_one => each_one.verdict)
 }
-
-const closet = """
-  zone closet start=22C mass=600kJ/K
-  unit crac zone=closet capacity=20kW
-  rack a1 zone=closet heat=10kW limit=27C
-  """
 
 test "a rack is safe once its standby has started, and not before" {
   room = "{closet}\nstandby spare zone=closet capacity=20kW delay=60s"
