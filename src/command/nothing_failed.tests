@@ -197,3 +197,29 @@ test "each zone that gains over 0.1C is named, with racks or without" with scena
     """
   expect_report(room, "--for 30m", exit_code: 1, stdout: expected)
 }
+
+test "a zone that warms is named in an undecided report too, and below freezing" with scenarios {
+  room = """
+    zone dock start=-5C setpoint=-2C mass=600kJ/K
+    unit crac zone=dock capacity=20kW
+    standby tank zone=dock capacity=20kW delay=0s lasts=1200s
+    rack a zone=dock heat=10kW limit=3C
+    """
+  expected = """
+    No rack overheated during the run, but some are undecided.
+    Each failure was followed for 10m 00s.
+    With nothing failed, zone dock warms from -5.00C to -2.00C, so a later failure may be worse.
+
+    Failed unit  First to overheat  After  Overheat  Undecided  Safe
+    crac         -                      -         0          1     0
+
+    If crac fails:
+    Rack  Zone  Limit    Peak  At end  Result
+    a     dock  3.00C  -2.00C  -2.00C  undecided: may warm later
+
+    An undecided rack may yet overheat. A longer run (--for) may settle it,
+    unless the units that are left have no capacity to spare.
+
+    """
+  expect_report("{room}\n".replace("\n", "\r\n"), "--for 10m", exit_code: 3, stdout: expected)
+}

@@ -28,6 +28,23 @@ test "bad input exits with 2, and says where" with scenarios {
   })
 }
 
+test "a zone that's a joule too light for its airflow is refused" with scenarios {
+  expect_refusal(
+    "{closet}\nzone duct start=22C mass=1.199kJ/K\nair closet duct flow=10m3/s\n",
+    "hall.room: zone duct has too little mass for its airflow: it needs 0.12kJ/K for each m3/s",
+  )
+}
+
+test "a rack's mistake is given before a supply's that's above it" with scenarios {
+  room = "supply feed crac-9\n{closet}\nrack b zone=closet heat=1kW\n"
+  expect_refusal(room, "hall.room:5: rack needs limit=")
+}
+
+test "a comment can't hide a rack behind a lone CR" with scenarios {
+  room = "{closet}\n# New in May\rrack b zone=closet heat=9kW limit=27C\n"
+  expect_refusal(room, "hall.room:4: the line has a line break that isn't LF or CR LF")
+}
+
 test "a mistake in lasts= exits with 2, and says where" with scenarios {
   on_a_unit = """
     zone hall start=22C mass=1000kJ/K
@@ -100,6 +117,9 @@ test "a supply whose name was forgotten is refused" with scenarios {
   )
 }
 
+const supply_name_rule =
+  "a supply's own name comes first, and may have only ASCII letters, digits, -, _ and ."
+
 test "a supply's name can't swallow its first unit" with scenarios {
   (gap, code) = each(
     ("\u{a0}", "U+00A0"),
@@ -108,9 +128,13 @@ test "a supply's name can't swallow its first unit" with scenarios {
     (":", "U+003A"),
     (",", "U+002C"),
   )
-  rule = "a supply's own name comes first, and may have only ASCII letters, digits, -, _ and ."
   room = "{twin_units}\nsupply feed-a{gap}crac-1 crac-2\n"
-  expect_refusal(room, "hall.room:5: {rule} (found {code})")
+  expect_refusal(room, "hall.room:5: {supply_name_rule} (found {code})")
+}
+
+test "a control character in a supply's name is given by its code" with scenarios {
+  room = "{closet}\nsupply feed\u{1b}-a crac\n"
+  expect_refusal(room, "hall.room:4: {supply_name_rule} (found U+001B)")
 }
 
 test "a supply can't be repeated under a name that only looks the same" with scenarios {

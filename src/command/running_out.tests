@@ -188,3 +188,63 @@ test "a standby cools only in whole steps, and never if it lasts no time" with s
     """
   expect_report(room, "--for 1s", exit_code: 3, stdout: expected)
 }
+
+test "a rack that depends on a tank is listed after those still warming" with scenarios {
+  room = """
+    zone west start=22C mass=600kJ/K
+    zone mid start=22C mass=600kJ/K
+    zone east start=22C mass=600kJ/K
+    unit crac-1 zone=west capacity=20kW
+    unit crac-2 zone=mid capacity=20kW
+    unit crac-3 zone=east capacity=20kW
+    standby tank zone=mid capacity=20kW delay=0s lasts=900s
+    supply feed crac-1 crac-2
+    rack net zone=east heat=1kW limit=35C
+    rack store zone=mid heat=10kW limit=27C
+    rack web zone=west heat=4kW limit=35C
+    rack gpu zone=west heat=6kW limit=25C
+    """
+  expected = """
+    Worst case: gpu overheats 3m 00s after crac-1 fails.
+    Each failure was followed for 5m 00s.
+
+    Failed unit  First to overheat   After  Overheat  Undecided  Safe
+    crac-1       gpu                3m 00s         1          1     2
+    crac-2       -                       -         0          1     3
+    crac-3       -                       -         0          1     3
+    supply feed  gpu                3m 00s         1          2     1
+
+    If crac-1 fails:
+    Rack   Zone   Limit    Peak  At end  Result
+    gpu    west  25.00C  27.00C  27.00C  OVERHEATS after 3m 00s
+    web    west  35.00C  27.00C  27.00C  undecided: still warming
+    net    east  35.00C  22.00C  22.00C  safe
+    store  mid   27.00C  22.00C  22.00C  safe
+
+    If crac-2 fails:
+    Rack   Zone   Limit    Peak  At end  Result
+    store  mid   27.00C  22.00C  22.00C  undecided: may warm later
+    net    east  35.00C  22.00C  22.00C  safe
+    web    west  35.00C  22.00C  22.00C  safe
+    gpu    west  25.00C  22.00C  22.00C  safe
+
+    If crac-3 fails:
+    Rack   Zone   Limit    Peak  At end  Result
+    net    east  35.00C  22.50C  22.50C  undecided: still warming
+    store  mid   27.00C  22.00C  22.00C  safe
+    web    west  35.00C  22.00C  22.00C  safe
+    gpu    west  25.00C  22.00C  22.00C  safe
+
+    If supply feed fails:
+    Rack   Zone   Limit    Peak  At end  Result
+    gpu    west  25.00C  27.00C  27.00C  OVERHEATS after 3m 00s
+    web    west  35.00C  27.00C  27.00C  undecided: still warming
+    store  mid   27.00C  22.00C  22.00C  undecided: may warm later
+    net    east  35.00C  22.00C  22.00C  safe
+
+    An undecided rack may yet overheat. A longer run (--for) may settle it,
+    unless the units that are left have no capacity to spare.
+
+    """
+  expect_report(room, "--for 5m", exit_code: 1, stdout: expected)
+}

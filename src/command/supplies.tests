@@ -218,3 +218,42 @@ test "a standby waits for its own supply, and for no other" with scenarios {
     """
   expect_report(room, "--for 5m", exit_code: 1, stdout: expected)
 }
+
+test "an outage may be shorter than a second, or longer than an hour" with scenarios {
+  room = """
+    zone hall start=22C mass=7200kJ/K
+    unit crac-1 zone=hall capacity=20kW
+    unit crac-2 zone=hall capacity=20kW
+    supply blink outage=0.5s
+    supply mains outage=4500s
+    rack a zone=hall heat=9kW limit=27C
+    """
+  expected = """
+    Worst case: a overheats 1h 06m 40s after supply mains fails.
+    Each failure was followed for 4h 00m 00s.
+
+    Failed unit   First to overheat       After  Overheat  Undecided  Safe
+    crac-1        -                           -         0          0     1
+    crac-2        -                           -         0          0     1
+    supply blink  -                           -         0          0     1
+    supply mains  a                  1h 06m 40s         1          0     0
+
+    If crac-1 fails:
+    Rack  Zone   Limit    Peak  At end  Result
+    a     hall  27.00C  22.00C  22.00C  safe
+
+    If crac-2 fails:
+    Rack  Zone   Limit    Peak  At end  Result
+    a     hall  27.00C  22.00C  22.00C  safe
+
+    If supply blink fails for 0s:
+    Rack  Zone   Limit    Peak  At end  Result
+    a     hall  27.00C  22.01C  22.00C  safe
+
+    If supply mains fails for 1h 15m 00s:
+    Rack  Zone   Limit    Peak  At end  Result
+    a     hall  27.00C  27.63C  22.00C  OVERHEATS after 1h 06m 40s
+
+    """
+  expect_report(room, "", exit_code: 1, stdout: expected)
+}
