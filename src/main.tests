@@ -101,13 +101,16 @@ test "a rack that starts too hot, and one that may warm later, are told apart" w
 const readme: [u8] = embed "../README.md"
 const hall: [u8] = embed "../examples/hall.room"
 
-test "the example prints what README.md shows" with scenarios {
+fn indented(text: Str) -> Text {
+  text.lines().map(line => if line == "" { "" } else { "    {line}" }).join("\n")
+}
+
+test "README.md shows the example's room, and what the command prints for it" with scenarios {
+  expect readme.contains("This is examples/hall.room:\n\n{indented(hall.utf8_lossy())}\n\nA zone")
   with_tool(() => {
     write_file("hall.room", hall)
-    lines = run_command("hall.room").stdout
-      .lines()
-      .map(line => if line == "" { "" } else { "    {line}" })
-    expect readme.contains("The first run prints:\n\n{lines.join("\n")}\n\n|")
+    printed = run_command("hall.room").stdout
+    expect readme.contains("It prints:\n\n{indented(printed)}\n\nThe first line")
   })
 }
 

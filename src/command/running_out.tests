@@ -1,6 +1,6 @@
 // What the command reports of standbys that run out.
-import server/scenarios
-import /src/main { expect_report }
+import server/scenarios { run_command }
+import /src/main { expect_report, with_tool }
 
 test "a rack overheats after its standby runs out" with scenarios {
   room = """
@@ -187,6 +187,20 @@ test "a standby cools only in whole steps, and never if it lasts no time" with s
 
     """
   expect_report(room, "--for 1s", exit_code: 3, stdout: expected)
+}
+
+test "a handover inside a step costs that step's cooling, as README.md warns" with scenarios {
+  room = """
+    zone cab start=22C mass=3kJ/K
+    unit crac zone=cab capacity=40kW
+    standby tank zone=cab capacity=40kW delay=0s lasts=30.25s
+    standby spare zone=cab capacity=40kW delay=30.25s
+    rack a zone=cab heat=30kW limit=27C
+    """
+  with_tool(() => {
+    printed = run_command("- --for 1m", input: room).stdout
+    expect printed.ends_with("\na     cab   27.00C  23.00C  22.00C  safe\n")
+  })
 }
 
 test "a rack that depends on a tank is listed after those still warming" with scenarios {
