@@ -8,7 +8,7 @@ pub data Mistake { line: Int?, message: Text }
 
 pub type Entry {
   line: Int,
-  pub readonly kind: Text,  // It's empty if the line is blank, or has only a comment.
+  pub readonly kind: Text,
   pub readonly names: List<Text>,
   fields: Map<Text, Text>,
   flaw: Text?,  // The first thing that's wrong with how the line is written, whatever its kind.
@@ -37,14 +37,15 @@ fn flaw_in_characters(text: Str, content: Str, words: [Str]) -> Text? {
   none
 }
 
-// Splits any line, even a badly written one. `check_writing` refuses those.
-pub fn Entry.split(line: Int, text: Str) -> Entry {
+// Returns none for a line that's blank, or has only a comment. If a line that has words is badly
+// written, it's still split, and `check_writing` refuses it.
+pub fn Entry.split(line: Int, text: Str) -> Entry? {
   (content, _) = text.cut('#')
   words = content.words().list()
   flaw = flaw_in_characters(text, content, words)
-  var entry = Entry { line, kind: words.first() else "", names: [], fields: Map(), flaw }
-  if words.is_empty() { return entry }
+  if words.is_empty() and flaw is some(message) { fail Mistake { line, message } }
 
+  var entry = Entry { line, kind: try words.first(), names: [], fields: Map(), flaw }
   for word in words[1..] {
     match word.cut('=') {
       (key, some(value)) => {

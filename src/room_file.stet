@@ -20,12 +20,12 @@ pub fn parse(text: Str) -> Room {
 fn read_entries(text: Str) -> List<Entry> {
   var entries = List<Entry>()
   for at, line in text.trim_prefix("\u{feff}").lines() {
-    entry = Entry.split(at + 1, line)
+    entry = Entry.split(at + 1, line) else continue
 
     // This comes first, so that even a control character in the name is given by its code.
     if entry.kind == "supply" { check_supply_name(entry) }
     entry.check_writing()
-    if entry.kind != "" { entries.push(entry) }
+    entries.push(entry)
   }
 
   entries
